@@ -1,0 +1,74 @@
+// One snapshot's particle list, and how it's read from what the finder prints.
+
+pub type ClumpId = u64
+pub data Clump { id: ClumpId, particles: Int }
+
+// Says that a particle is in a clump. A particle may be in several, as with nested clumps.
+pub data Member { particle: u64, clump: ClumpId }
+
+pub fn Member.is_before(self, other: Member) -> Bool {
+  @particle < other.particle or (@particle == other.particle and @clump < other.clump)
+}
+
+// The clumps are in order of id. The members' order lets two catalogs be compared in one pass.
+pub type Catalog { pub readonly clumps: List<Clump>, pub readonly members: List<Member> }
+  where every i in 1..members.size { members[i - 1].is_before(members[i]) }
+
+pub table Problem | message: Str {
+  bad_clump       | "expected a clump number and a colon"
+  bad_particle    | "expected particle numbers from 0 to 2^64 - 1"
+  no_particles    | "the clump has no particles"
+  repeated_clump  | "the clump was already listed"
+}
+
+pub data BadLine { number: Int, problem: Problem }
+
+type ClumpLine { number: Int, id: ClumpId, particles: [u8] }
+
+// Reads a line such as "7: 101 102 103" for each clump. The order of lines and of particles makes
+// no difference, and a particle that's repeated in a clump counts once.
+pub fn parse(listing: [u8]) -> Catalog {
+  var sizes = Map<ClumpId, Int>(), members = List<Member>()
+  for line in clump_lines(listing) {
+    number = line.number
+    if sizes.has(line.id) { fail BadLine { number, problem: :repeated_clump } }
+
+    start = members.size
+    for word in line.particles.words() {
+      particle = word.to_u64() else fail BadLine { number, problem: :bad_particle }
+      members.push(Member { particle, clump: line.id })
+    }
+
+    if members.size == start { fail BadLine { number, problem: :no_particles } }
+    sizes[line.id] = members.size - start
+  }
+
+  // The sort is stable, so each particle's clumps stay in order of id.
+  members.sort_by_int(member => sort_key(member.particle))
+  for i in 1..members.size {
+    if members[i] == members[i - 1] { sizes[members[i].clump] -= 1 }
+  }
+
+  members.dedup()
+  Catalog { clumps: sizes.map((id, particles) => Clump { id, particles }), members }
+}
+
+// Returns the lines in order of clump id, without blank lines and comments.
+fn clump_lines(listing: [u8]) -> List<ClumpLine> {
+  var lines = List<ClumpLine>(), number = 0
+  for untrimmed in listing.split('\n') {
+    number += 1
+    line = untrimmed.trim()
+    if line.is_empty() or line.starts_with("#") { continue }
+
+    (label, some(particles)) = line.cut(':') else fail BadLine { number, problem: :bad_clump }
+    id = label.trim().to_u64() else fail BadLine { number, problem: :bad_clump }
+    lines.push(ClumpLine { number, id, particles })
+  }
+
+  lines.sort_by(line => line.id)
+  lines
+}
+
+// Shifts a u64 into Int's range, keeping its order, since the radix sort only takes Ints.
+fn sort_key(particle: u64) -> Int { Int(i128(particle) + Int.min_value()) }
