@@ -1,0 +1,118 @@
+// Every clump with the link to its descendant, and the trees that those links form.
+import ./catalog { Clump, ClumpId }
+import ./matching { Match }
+
+pub data Link { snapshot: Int, clump: ClumpId, shared: Int }
+pub data Node { clump: Clump, descendant: Link? = none }
+pub type Snapshot = pending | unreadable(reason: Text) | readable(nodes: List<Node>)
+
+// Where a node is kept.
+pub data Place { snapshot: Int, index: Int }
+
+pub type Forest { pub readonly snapshots: List<Snapshot> }
+
+pub fn Forest.new(snapshots: Size) -> Forest {
+  Forest { snapshots: List<Snapshot>.filled(snapshots, :pending) }
+}
+
+pub fn Forest.add_clumps(edit self, snapshot: Int, clumps: [Clump]) {
+  require @snapshots[snapshot] is :pending
+
+  @snapshots[snapshot] = :readable(clumps.map(clump => Node { clump }))
+}
+
+pub fn Forest.add_unreadable(edit self, snapshot: Int, reason: Str) {
+  require @snapshots[snapshot] is :pending
+
+  @snapshots[snapshot] = :unreadable(reason)
+}
+
+pub fn Forest.nodes(self, snapshot: Int) -> [Node] {
+  if @snapshots[snapshot] is :readable(nodes) { nodes } else { [] }
+}
+
+// Returns the clumps that have no descendant yet.
+pub fn Forest.lost(self, snapshot: Int) -> Set<ClumpId> {
+  Set.of(@nodes(snapshot).filter(node => node.descendant is none).map(node => node.clump.id))
+}
+
+// Gives each matched clump of `source` its descendant in `target`, unless it already has one.
+pub fn Forest.link(edit self, source: Int, target: Int, matches: Map<ClumpId, Match>) {
+  require source < target
+
+  :readable(nodes) = edit @snapshots[source] else panic("only a readable snapshot is compared")
+  for edit node in nodes {
+    if node.descendant is none and matches.get(node.clump.id) is some(best) {
+      node.descendant = Link { snapshot: target, clump: best.clump, shared: best.shared }
+    }
+  }
+}
+
+// Why a link skips snapshots. `vanished` means that a readable one had no match for the clump.
+pub type Gap = direct | unreadable | vanished | both
+
+pub fn Forest.gap(self, source: Int, target: Int) -> Gap {
+  require 0 <= source < target < @snapshots.size
+
+  skipped = @snapshots[source + 1..target]
+  match (
+    skipped.any(each => each is :unreadable(_)),
+    skipped.any(each => each is not :unreadable(_)),
+  ) {
+    (false, false) => :direct
+    (true, false) => :unreadable
+    (false, true) => :vanished
+    (true, true) => :both
+  }
+}
+
+// Calls `visit` with each clump's tree number and place. Trees come in order of their last clumps,
+// latest snapshot first. A tree is walked depth first, so it begins with its main branch.
+pub fn Forest.walk<E>(self, visit: fn(Int, Place) fails E) {
+  progenitors = @progenitors_by_snapshot()
+  for tree, root in @roots() {
+    var stack: List<Place> = [root]
+    while stack.pop() is some(place) {
+      visit(tree, place)
+
+      id = @nodes(place.snapshot)[place.index].clump.id
+      arrivals = progenitors[place.snapshot]
+      start = arrivals.partition_point(arrival => arrival.descendant < id)
+      end = arrivals.partition_point(arrival => arrival.descendant <= id)
+      for arrival in reverse arrivals[start..end] { stack.push(arrival.place) }
+    }
+  }
+}
+
+fn Forest.roots(self) -> List<Place> {
+  var roots = List<Place>()
+  for snapshot in reverse 0..@snapshots.size {
+    for index, node in @nodes(snapshot) {
+      if node.descendant is none { roots.push(Place { snapshot, index }) }
+    }
+  }
+
+  roots
+}
+
+data Progenitor { descendant: ClumpId, shared: Int, place: Place }
+
+// Lists the links into each snapshot, by descendant and then with the most shared particles first.
+// Ties go to the later progenitor, and then to the lower clump number.
+fn Forest.progenitors_by_snapshot(self) -> List<List<Progenitor>> {
+  var progenitors = List.filled(@snapshots.size, List<Progenitor>())
+  for snapshot in reverse 0..@snapshots.size {
+    for index, node in @nodes(snapshot) {
+      link = node.descendant else continue
+      place = Place { snapshot, index }
+      progenitors[link.snapshot].push(Progenitor {
+        descendant: link.clump,
+        shared: link.shared,
+        place,
+      })
+    }
+  }
+
+  for edit arrivals in progenitors { arrivals.sort_by(each => (each.descendant, -each.shared)) }
+  progenitors
+}

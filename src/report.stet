@@ -1,0 +1,38 @@
+// The format of trees.txt.
+import printf
+import ./forest { Forest, Gap, Place }
+
+const columns = "tree snapshot clump particles descendant_snapshot descendant_clump shared gap"
+
+// Passes the file to `add`, a line at a time. `names` has each snapshot's name.
+pub fn write<E>(trees: Forest, names: [Text], add: fn([u8]) fails E) {
+  require names.size == trees.snapshots.size
+
+  add("# {columns}\n")
+  for number, snapshot in trees.snapshots {
+    status = match snapshot {
+      :readable(nodes) => nodes.size.with_noun("clump", "clumps")
+      :unreadable(reason) => "unreadable: {reason}"
+      :pending => panic("trees are only written once every snapshot is in")
+    }
+
+    add("# snapshot {number} ({printf.replace_control_chars(names[number])}): {status}\n")
+  }
+
+  trees.walk((tree, place) => add(row(trees, tree, place)))
+}
+
+fn row(trees: Forest, tree: Int, place: Place) -> Text {
+  node = trees.nodes(place.snapshot)[place.index]
+  start = "{tree} {place.snapshot} {node.clump.id} {node.clump.particles}"
+  link = node.descendant else return "{start} -1 -1 0 -\n"
+  gap = trees.gap(place.snapshot, link.snapshot)
+  "{start} {link.snapshot} {link.clump} {link.shared} {mark(gap)}\n"
+}
+
+table mark(gap: Gap) -> Str {
+  :direct     => "-"
+  :unreadable => "unreadable"
+  :vanished   => "vanished"
+  :both       => "unreadable+vanished"
+}
