@@ -1,22 +1,61 @@
-// Runs the outside finder on one snapshot.
+// Runs the outside programs on one snapshot: the fetcher, if there is one, and then the finder.
 import cli
 import cores
 import error
 import exec { any_argument }
+import io
 import ./catalog { Catalog }
 
-pub data Finder { program: cli.Setting, timeout: Duration }
+// Fetched snapshots go in `scratch`, each in a folder of its own.
+pub data Finder { program: cli.Setting, fetcher: cli.Setting?, scratch: Path, timeout: Duration }
 
 // The snapshot gave no usable list. It's bridged, whereas any other failure ends the run.
 pub data Unreadable { reason: Text }
 
-pub fn Finder.list_clumps(self, snapshot: Str) -> Frozen<Catalog> {
-  listing = output_of("finder", "{@program.setting()} {any_argument(snapshot)}", @timeout)
+pub fn Finder.list_clumps(self, number: Int, snapshot: Str) -> Frozen<Catalog> {
+  listing = match @fetcher {
+    some(fetcher) => @run_on_copy(fetcher, snapshot, "{@scratch}/{number}")
+    none => @run_on(snapshot)
+  }
+
   parsed = cores.compute(() => Frozen.of(catalog.parse(listing))) catch bad {
     fail Unreadable { reason: "line {bad.number} of the finder's output: {bad.problem.message}" }
   }
 
   parsed else fail error.other("interrupted")
+}
+
+// The copy has to be gone before another snapshot takes its place, so a failure to remove it ends
+// the run, even if the snapshot was merely unreadable.
+fn Finder.run_on_copy(self, fetcher: cli.Setting, snapshot: Str, folder: Path) -> List<u8> {
+  claim if succeeds or fails Unreadable(_) { io.remove_tree(path: folder) returned _ }
+
+  io.make_folders(folder, durable: false)
+  fetched = "{exec.path_argument(folder)}/{name_of_copy(snapshot)}"
+  fetch: Command = "{fetcher.setting()} {any_argument(snapshot)} {any_argument(fetched)}"
+  listing = {
+    _ = output_of("fetcher", fetch, @timeout)
+    @run_on(fetched)
+  } catch e {
+    as_cleanup(() => io.remove_tree(folder, durable: false))
+    fail e
+  }
+
+  io.remove_tree(folder, durable: false)
+  listing
+}
+
+// A copy keeps its snapshot's name, from which a finder may take the format or the number.
+fn name_of_copy(snapshot: Str) -> Str {
+  snapshot.split('/').filter(part => part is not "" | "." | "..").last() else "snapshot"
+}
+
+expect name_of_copy("tape:run/snap_7.hdf5") == "snap_7.hdf5"
+expect name_of_copy("../snapdir_7/") == "snapdir_7"
+expect name_of_copy("..") == "snapshot"
+
+fn Finder.run_on(self, snapshot: Str) -> List<u8> {
+  output_of("finder", "{@program.setting()} {any_argument(snapshot)}", @timeout)
 }
 
 fn output_of(role: Str, command: Command, timeout: Duration) -> List<u8> {

@@ -12,7 +12,8 @@ import ./schedule { Limit, Limits }
 data Options {
   snapshots: Snapshots,       // the snapshots, earliest first
   finder: cli.Setting,        // prints a snapshot's clumps, as lines of "CLUMP: PARTICLE..."
-  out: cli.File,              // where to write trees.txt
+  fetch: cli.Setting?,        // copies a snapshot to disk, given its name and a destination
+  out: cli.File,              // where to write trees.txt and keep fetched snapshots
   on_disk: Limit = 3,         // how many snapshots to work on at once
   comparisons: Limit = 2,     // how many comparisons to run at once
   look_ahead: Limit = 3,      // how many readable snapshots to search for a descendant
@@ -23,6 +24,7 @@ data Options {
 Options is cli.Cli {
   snapshots as "SNAPSHOT"
   finder as "--finder PROGRAM"
+  fetch as "--fetch PROGRAM"
   out as "--out FOLDER"
   timeout as "--timeout DURATION"
 }
@@ -45,12 +47,23 @@ fn build_trees(options: Options) -> u8 {
     fail error.other("another run is using {options.out}")
   }
 
+  // Copies that a killed run left behind would be on top of this run's limit.
+  scratch: Path = "{out}/.galaxy-trees.scratch"
+  io.remove_tree(scratch)
+
   trees = Pipeline {
     snapshots,
-    finder: Finder { program: options.finder, timeout: options.timeout else forever },
+    finder: Finder {
+      program: options.finder,
+      fetcher: options.fetch,
+      scratch,
+      timeout: options.timeout else forever,
+    },
     limits: Limits { finders: on_disk, comparisons, look_ahead },
     min_shared,
   }.run()
+
+  io.remove_tree(scratch)
 
   unreadable = trees.snapshots.count(snapshot => snapshot is :unreadable(_))
   if unreadable == snapshots.size { fail error.other("no snapshot was readable") }

@@ -1,7 +1,7 @@
 // These tests run the real main on a simulated machine, with a scripted finder.
 import exec { Script }
 import sim
-import server/scenarios { CommandResult, read_file, run_command, start_command, wait }
+import server/scenarios { CommandResult, read_file, run_command, start_command, wait, write_file }
 
 with scenarios
 
@@ -117,5 +117,30 @@ test "the limits may be as large as an Int" {
     lists("a", "1: 1")
     most = Int.max_value()
     expect build("--on-disk {most} --comparisons {most} --look-ahead {most} a a").exit_code == 0
+  })
+}
+
+test "the finder is given the fetched copy, and a snapshot that can't be fetched is bridged" {
+  with_tool(() => {
+    Exec.register("get", Script {})
+    Exec.register("get", Script { code: 4 }, ["tape:run/b"])
+    lists("out/.galaxy-trees.scratch/0/a", "1: 1")
+    lists("out/.galaxy-trees.scratch/2/c", "2: 1")
+    expect build("--fetch get tape:run/a tape:run/b tape:run/c").exit_code == 3
+    expect Exec.calls.has(["get", "tape:run/a", "out/.galaxy-trees.scratch/0/a"])
+    expect saved().contains("(tape:run/b): unreadable: the fetcher exited with 4\n")
+    expect rows() == ["0 2 2 1 -1 -1 0 -", "0 0 1 1 2 2 1 unreadable"]
+  })
+}
+
+test "copies that a killed run left are removed before any more are fetched" {
+  with_tool(() => {
+    write_file("out/.galaxy-trees.scratch/7/h", "particles")
+    Exec.register("get", Script { steps: [:sleep(1m)] })
+    Exec.register("fof", Script {})
+    process = start_command("--finder fof --fetch get --out out a")
+    wait(1s)
+    expect read_file("out/.galaxy-trees.scratch/7/h") is none
+    expect process.wait_for_exit(2m) == 0
   })
 }

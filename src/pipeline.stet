@@ -96,7 +96,7 @@ fn Pipeline.perform(self, job: Job) -> Outcome {
 
 fn Pipeline.find(self, snapshot: Int) -> Outcome {
   name = @snapshots[snapshot]
-  list = @finder.list_clumps(name) catch Unreadable(e) {
+  list = @finder.list_clumps(snapshot, name) catch Unreadable(e) {
     io.print_error("{name}: unreadable: {e.reason}")
     return :unreadable(snapshot, e.reason)
   }

@@ -29,3 +29,23 @@ expect_exit 3 --finder cat --out out a missing 'b b'
 expect_rows '0 2 5 3 -1 -1 0 -' '0 0 1 2 2 5 2 unreadable' '0 0 2 1 2 5 1 unreadable'
 
 expect_exit 1 --finder ./no-such-finder --out out a
+
+# This fetcher records how many snapshots are on disk each time that it adds one.
+cat > counting-fetcher <<'END'
+#!/bin/sh
+ls out/.galaxy-trees.scratch | wc -l >> on-disk
+cp "$1" "$2"
+END
+chmod +x counting-fetcher
+mkdir archive
+for n in $(seq 10 39); do echo "$n: 1 2 3" > archive/$n; done
+echo damaged > archive/20
+cp -r archive originals
+
+expect_exit 3 --finder cat --out in-place --on-disk 1 archive/*
+expect_exit 3 --finder cat --fetch ./counting-fetcher --out out --on-disk 3 archive/*
+cmp in-place/trees.txt out/trees.txt
+[ "$(wc -l < on-disk)" -eq 30 ]
+[ "$(sort -n on-disk | tail -1)" -le 3 ]
+[ ! -e out/.galaxy-trees.scratch ]
+diff -r archive originals
