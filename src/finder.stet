@@ -41,7 +41,7 @@ fn Finder.run_on_copy(self, fetcher: cli.Setting, snapshot: Str, folder: Path) -
     fail e
   }
 
-  io.remove_tree(folder, durable: false)
+  as_cleanup(() => io.remove_tree(folder, durable: false))
   listing
 }
 

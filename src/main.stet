@@ -2,6 +2,8 @@
 import cli
 import error
 import io
+import sockets
+import tasks
 import ./finder { Finder }
 import ./matching { MinShared }
 import ./pipeline { Pipeline }
@@ -78,5 +80,15 @@ fn build_trees(options: Options) -> u8 {
 
 fn main() -> u8 {
   options = cli.read<Options>("galaxy-trees") catch e { return cli.report(e) }
-  build_trees(options) catch e { io.report(1, "galaxy-trees: {e}") }
+
+  // A signal cancels the work, which then stops its programs and removes their copies.
+  (exit_code, received) = sockets.until_signal([:int, :term, :hup], 30s, () => {
+    build_trees(options) catch e {
+      if tasks.is_canceled() { return io.report(1, "galaxy-trees: stopped") }
+      io.report(1, "galaxy-trees: {e}")
+    }
+  })
+
+  if received is some(signal) { Signals.exit_with_signal(signal) }
+  exit_code
 }

@@ -144,3 +144,16 @@ test "copies that a killed run left are removed before any more are fetched" {
     expect process.wait_for_exit(2m) == 0
   })
 }
+
+test "a run that's stopped leaves the old trees, and blames no snapshot" {
+  with_tool(() => {
+    lists("a", "1: 1")
+    lists("b", "1: 1", 1h)
+    process = start_command("--finder fof --out out a b a")
+    wait(1m)
+    process.signal(:term)
+    expect process.wait_for_exit(1m) == 143
+    expect saved() == "old trees" and Exec.signals.has(:term)
+    expect process.stderr() == "a: 1 clump\na: 1 clump\ngalaxy-trees: stopped\n"
+  })
+}

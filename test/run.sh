@@ -49,3 +49,22 @@ cmp in-place/trees.txt out/trees.txt
 [ "$(sort -n on-disk | tail -1)" -le 3 ]
 [ ! -e out/.galaxy-trees.scratch ]
 diff -r archive originals
+
+# SIGTERM stops the finder, removes its copy and leaves the old trees.
+cat > stuck-finder <<'END'
+#!/bin/sh
+echo $$ > finder-pid
+exec sleep 60
+END
+chmod +x stuck-finder
+"$PROGRAM" --finder ./stuck-finder --fetch cp --out out a 2> err &
+run=$!
+for _ in $(seq 300); do [ -s finder-pid ] || sleep 0.1; done
+[ -e out/.galaxy-trees.scratch/0/a ]
+kill $run
+code=0
+wait $run || code=$?
+[ $code = 143 ]
+[ ! -e out/.galaxy-trees.scratch/0 ]
+if kill -0 "$(cat finder-pid)" 2> /dev/null; then echo "the finder is still running"; exit 1; fi
+cmp in-place/trees.txt out/trees.txt
