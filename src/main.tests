@@ -1,7 +1,9 @@
 // These tests run the real main on a simulated machine, with a scripted finder.
 import exec { Script }
+import random
 import sim
 import server/scenarios { CommandResult, read_file, run_command, start_command, wait, write_file }
+import ./model { Few, Sky, Universe }
 
 with scenarios
 
@@ -155,5 +157,78 @@ test "a run that's stopped leaves the old trees, and blames no snapshot" {
     expect process.wait_for_exit(1m) == 143
     expect saved() == "old trees" and Exec.signals.has(:term)
     expect process.stderr() == "a: 1 clump\na: 1 clump\ngalaxy-trees: stopped\n"
+  })
+}
+
+fn expect_model_trees(universe: Universe, on_disk: Few, comparisons: Few) {
+  with_tool(() => {
+    var arguments = "--on-disk {on_disk} --comparisons {comparisons}"
+    arguments.add(" --look-ahead {universe.look_ahead} --min-shared {universe.min_shared}")
+    for number, sky in universe.skies {
+      lines =
+        sky.clumps().map(clump => "{clump}: {sky.particles(clump).map(id => "{id}").join(" ")}")
+      script = Script {
+        steps: [:sleep(1s * Int(sky.seconds)), :stdout(lines.reversed().join("\n"))],
+        code: if sky.members is none { 1 } else { 0 },
+      }
+
+      Exec.register("fof", script, ["s{number}"])
+      arguments.add(" s{number}")
+    }
+
+    has_gaps = universe.skies.any(sky => sky.members is none)
+    expect build(arguments).exit_code == if has_gaps { 3 } else { 0 }
+    expect rows().sorted() == universe.rows()
+  })
+}
+
+// Generated lists are mostly short, so these are drawn from a seed. One sky in four is unreadable.
+fn random_skies(seed: u64) -> List<Sky> {
+  var rng = random.new(seed)
+  List.filled_by(8, number => {
+    members = List<(model.ClumpNumber, model.Particle)>.filled_by(
+      rng.below(14),
+      _ => (rng.below(4), rng.below(8)),
+    )
+    is_readable = number == 4 or rng.below(4) > 0
+    Sky { members: if is_readable { members } else { none }, seconds: u8(rng.below(60)) }
+  })
+}
+
+test "the trees match a plain model, whichever snapshot finishes first" (
+  seed: u64,
+  look_ahead: Few,
+  min_shared: Few,
+  on_disk: Few,
+  comparisons: Few,
+) {
+  expect_model_trees(
+    Universe { skies: random_skies(seed), look_ahead, min_shared },
+    on_disk,
+    comparisons,
+  )
+}
+
+test "whatever fails, trees.txt is the old file or a whole new one" {
+  with_tool(() => {
+    Exec.register("get", Script {})
+    Exec.register("fof", Script { steps: [:stdout("1: 1 2\n"), :stdout("2: 3\n")] })
+    result = simulate(() => build("--fetch get --on-disk 2 a b c"))
+    if saved() == "old trees" {
+      expect result.exit_code is not 0 | 3
+      return
+    }
+
+    // A fault in the fetcher or the finder makes a snapshot unreadable, and the file says which.
+    members: List<(model.ClumpNumber, model.Particle)> = [(1, 1), (1, 2), (2, 3)]
+    skies = ["a", "b", "c"].map(name => {
+      Sky {
+        members: if saved().contains("({name}): unreadable") { none } else { members },
+        seconds: 0,
+      }
+    })
+
+    expect rows().sorted() == Universe { skies, look_ahead: 3, min_shared: 1 }.rows()
+    if result.exit_code == 0 { expect rows().size == 6 }
   })
 }
