@@ -1,10 +1,17 @@
 // Compares two catalogs, to find where each clump's particles went.
-import ./catalog { Catalog, ClumpId }
+import ./catalog { Catalog, ClumpId, Member }
 
 // A clump of the later catalog, and how many particles it shares with a clump of the earlier one.
 pub data Match { clump: ClumpId, shared: Int }
 
 pub type MinShared = Int where it >= 1, "has to be at least 1"
+
+// How many particles of the clump `from` in `earlier` are also in the clump `to` in `later`.
+spec fn overlap(earlier: [Member], later: [Member], from: ClumpId, to: ClumpId) -> Int {
+  earlier.count(
+    member => member.clump == from and later.has(Member { particle: member.particle, clump: to })
+  )
+}
 
 // The most shared particles win, and a tie goes to the lowest clump number.
 fn Match.beats(self, other: Match) -> Bool {
@@ -18,8 +25,45 @@ pub fn best_matches(
   sought: Set<ClumpId>,
   min_shared: MinShared,
 ) -> Map<ClumpId, Match> {
+  // A match has the exact count. No clump shares more, and none with a lower number shares as many.
+  claim every from, found in result {
+    sought.has(from)
+      and found.shared >= min_shared
+      and found.shared == overlap(earlier.members, later.members, from, found.clump)
+  }
+
+  claim every from, found in result {
+    every rival: ClumpId {
+      overlap(earlier.members, later.members, from, rival) < found.shared
+        or (overlap(earlier.members, later.members, from, rival) == found.shared
+          and found.clump <= rival)
+    }
+  }
+
+  // A clump is never called lost if enough of its particles are together in a later one.
+  claim every from in sought {
+    every to: ClumpId {
+      result.has(from) or overlap(earlier.members, later.members, from, to) < min_shared
+    }
+  }
+
+  pick_best(count_shared(earlier, later, sought), min_shared)
+}
+
+fn pick_best(counts: Map<(ClumpId, ClumpId), Int>, min_shared: MinShared) -> Map<ClumpId, Match> {
   var best = Map<ClumpId, Match>()
-  for (from, to), shared in count_shared(earlier, later, sought) {
+  for (from, to), shared in counts {
+    invariant every clump, found in best {
+      found.shared >= min_shared and counts.get((clump, found.clump)) == found.shared
+    }
+
+    invariant every pair, count in counts {
+      _rest.has(pair)
+        or count < min_shared
+        or (best.get(pair.0) is some(found)
+          and not Match { clump: pair.1, shared: count }.beats(found))
+    }
+
     candidate = Match { clump: to, shared }
     if shared < min_shared { continue }
     if best.get(from) is some(leader) and leader.beats(candidate) { continue }
@@ -35,15 +79,46 @@ fn count_shared(
   later: Catalog,
   sought: Set<ClumpId>,
 ) -> Map<(ClumpId, ClumpId), Int> {
+  claim every from: ClumpId {
+    every to: ClumpId {
+      (result.get((from, to)) else 0)
+        == if sought.has(from) { overlap(earlier.members, later.members, from, to) } else { 0 }
+    }
+  }
+
   others = later.members
   var counts = Map<(ClumpId, ClumpId), Int>(), start = 0
-  for member in earlier.members {
+  for done, member in earlier.members {
+    invariant every from: ClumpId {
+      every to: ClumpId {
+        (counts.get((from, to)) else 0)
+          == if sought.has(from) { overlap(earlier.members[..done], others, from, to) } else { 0 }
+      }
+    }
+
+    invariant 0 <= start <= others.size
+    invariant every i in 0..start {
+      every j in done..earlier.members.size { others[i].particle < earlier.members[j].particle }
+    }
+
     if not sought.has(member.clump) { continue }
     while start < others.size and others[start].particle < member.particle { start += 1 }
 
     // The next member may have the same particle, so `start` stays where it is.
     var at = start
+    spec before = counts
     while at < others.size and others[at].particle == member.particle {
+      invariant start <= at <= others.size
+      invariant every from: ClumpId {
+        every to: ClumpId {
+          (counts.get((from, to)) else 0)
+            == (before.get((from, to)) else 0) + Int(
+              from == member.clump
+                and others[..at].has(Member { particle: member.particle, clump: to })
+            )
+        }
+      }
+
       counts.get_or_insert((member.clump, others[at].clump), 0) += 1
       at += 1
     }
