@@ -29,6 +29,44 @@ pub type Schedule {
   pub readonly stages: List<Stage>,
   lists: List<Frozen<Catalog>?>,
 }
+  claim @lists.size == @stages.size
+  claim @stages.count(stage => stage is :finding) <= @limits.finders
+  claim @stages.count(stage => stage is :comparing(_)) <= @limits.comparisons
+  claim searches_are_sound(@stages, @limits.look_ahead)
+  // A list is held exactly while an unfinished comparison could need it.
+  claim every snapshot in 0..@stages.size {
+    (@lists[snapshot] is not none) == could_need(@stages, snapshot, @limits.look_ahead)
+  }
+
+// The snapshot has been read, and either its own search isn't over or an earlier one may reach it.
+spec fn could_need(stages: [Stage], snapshot: Int, look_ahead: Int) -> Bool {
+  require 0 <= snapshot < stages.size
+
+  stages[snapshot] is :searching(_) | :comparing(_)
+    or (stages[snapshot] is :linked and any source in 0..snapshot {
+      stages[source].has_yet_to_pass(snapshot)
+        and tries_before(stages, source, snapshot) < look_ahead
+    })
+}
+
+// How many comparisons a search from `source` is known to make before it gets to `target`.
+spec fn tries_before(stages: [Stage], source: Int, target: Int) -> Int {
+  require 0 <= source < target <= stages.size
+
+  stages[source + 1..target].count(stage => stage.is_readable())
+}
+
+// No search has passed a snapshot that isn't in yet, or gone beyond the look-ahead.
+spec fn searches_are_sound(stages: [Stage], look_ahead: Int) -> Bool {
+  every source in 0..stages.size {
+    if stages[source] is :searching(next) | :comparing(next) {
+      source < next <= stages.size
+        and (stages[source] is :searching(_) or (next < stages.size and stages[next].is_readable()))
+        and tries_before(stages, source, next) < look_ahead
+        and every passed in source + 1..next { stages[passed] is not :waiting | :finding }
+    }
+  }
+}
 
 pub fn Schedule.new(snapshots: Size, limits: Limits) -> Schedule {
   Schedule {
@@ -57,16 +95,28 @@ pub fn Schedule.finish_finder(edit self, snapshot: Int, take list: Frozen<Catalo
 
   @stages[snapshot] = if list is none { :unreadable } else { :searching(snapshot + 1) }
   @lists[snapshot] = list
+  proof needs_only_shrink(old @stages, @stages, @limits.look_ahead)
   settle(edit @stages, edit @lists, @limits.look_ahead)
 }
 
 pub fn Schedule.start_comparison(edit self) -> Comparison? {
+  // No comparison finds that one of its lists has been dropped.
+  claim never panics
+
+  // A search skips only unreadable snapshots, and never one that's merely slow.
+  claim if result is some(Comparison { source, target, .. }) {
+    (old @stages).get(source) is some(:searching(next))
+      and 0 <= next <= target < @stages.size
+      and every skipped in next..target { @stages[skipped] is :unreadable }
+  }
+
   if @stages.count(stage => stage is :comparing(_)) >= @limits.comparisons { return none }
 
   (source, target) = try ready_comparison(@stages)
   earlier = @lists[source] else panic("a list is kept until its own search ends")
   later = @lists[target] else panic("a list is kept while a search could reach it")
   @stages[source] = :comparing(target)
+  proof needs_only_shrink(old @stages, @stages, @limits.look_ahead)
   Comparison { source, target, earlier, later }
 }
 
@@ -75,17 +125,25 @@ pub fn Schedule.finish_comparison(edit self, source: Int, has_lost: Bool) {
   :comparing(target) = @stages[source] else panic("only a running comparison can finish")
   goes_on = has_lost and readable_between(@stages, source, target + 1) < @limits.look_ahead
   @stages[source] = if goes_on { :searching(target + 1) } else { :linked }
+  proof needs_only_shrink(old @stages, @stages, @limits.look_ahead)
   settle(edit @stages, edit @lists, @limits.look_ahead)
 }
 
 // Ends the searches that have run out of snapshots, and drops the lists that nothing could need.
 fn settle(edit stages: [Stage], edit lists: [Frozen<Catalog>?], look_ahead: Limit) {
-  for source in 0..stages.size {
-    if stages[source] is :searching(next) and next_target(stages, next) is none {
-      stages[source] = :linked
-    }
+  proved require lists.size == stages.size, searches_are_sound(stages, look_ahead)
+  proved require every i in 0..stages.size {
+    if lists[i] is none { not could_need(stages, i, look_ahead) } else { stages[i].is_readable() }
   }
 
+  claim every i in 0..stages.size { (lists[i] is not none) == could_need(stages, i, look_ahead) }
+  claim searches_are_sound(stages, look_ahead)
+  claim stages.count(stage => stage is :finding) == (old stages).count(stage => stage is :finding)
+  claim stages.count(stage => stage is :comparing(_))
+    == (old stages).count(stage => stage is :comparing(_))
+
+  end_exhausted_searches(edit stages)
+  proof needs_only_shrink(old stages, stages, look_ahead)
   for snapshot in 0..lists.size {
     if lists[snapshot] is not none and not is_needed(stages, snapshot, look_ahead) {
       lists[snapshot] = none
@@ -93,8 +151,31 @@ fn settle(edit stages: [Stage], edit lists: [Frozen<Catalog>?], look_ahead: Limi
   }
 }
 
+fn end_exhausted_searches(edit stages: [Stage]) {
+  claim every i in 0..stages.size {
+    stages[i] == (old stages)[i] or ((old stages)[i] is :searching(_) and stages[i] is :linked)
+  }
+
+  claim stages.count(stage => stage is :finding) == (old stages).count(stage => stage is :finding)
+  claim stages.count(stage => stage is :comparing(_))
+    == (old stages).count(stage => stage is :comparing(_))
+
+  for source in 0..stages.size {
+    if stages[source] is :searching(next) and next_target(stages, next) is none {
+      stages[source] = :linked
+    }
+  }
+}
+
 // Returns the earliest search whose next snapshot has been read, and that snapshot.
 fn ready_comparison(stages: [Stage]) -> (Int, Int)? {
+  claim if result is some((source, target)) {
+    stages.get(source) is some(:searching(next))
+      and 0 <= next <= target < stages.size
+      and stages[target].is_readable()
+      and every skipped in next..target { stages[skipped] is :unreadable }
+  }
+
   for source, stage in stages {
     :searching(next) = stage else continue
     if next_target(stages, next) is some(target) and stages[target].is_readable() {
@@ -110,6 +191,9 @@ fn next_target(stages: [Stage], next: Int) -> Int? {
 }
 
 fn is_needed(stages: [Stage], snapshot: Int, look_ahead: Limit) -> Bool {
+  require 0 <= snapshot < stages.size, stages[snapshot].is_readable()
+  claim result == could_need(stages, snapshot, look_ahead)
+
   if stages[snapshot] is :searching(_) | :comparing(_) { return true }
 
   // A snapshot that isn't in yet may turn out to be unreadable, so it doesn't limit a search.
@@ -133,4 +217,54 @@ fn Stage.is_readable(self) -> Bool { self is :searching(_) | :comparing(_) | :li
 
 fn readable_between(stages: [Stage], first: Int, last: Int) -> Int {
   stages[first + 1..last].count(stage => stage.is_readable())
+}
+
+// As the work goes on, a list that nothing could need is never needed again.
+proof fn needs_only_shrink(before: [Stage], after: [Stage], look_ahead: Int) {
+  require before.size == after.size
+  require every i in 0..before.size { moves_on(before[i], after[i]) }
+  claim every i in 0..before.size {
+    if before[i].is_readable() and could_need(after, i, look_ahead) {
+      could_need(before, i, look_ahead)
+    }
+  }
+
+  claim every target in 0..before.size + 1 {
+    every source in 0..target {
+      if every i in source + 1..target { before[i] is not :waiting | :finding } {
+        tries_before(after, source, target) == tries_before(before, source, target)
+      }
+    }
+  }
+
+  prove every target in 0..before.size + 1 {
+    every source in 0..target {
+      tries_before(before, source, target) <= tries_before(after, source, target)
+        and if every i in source + 1..target { before[i] is not :waiting | :finding } {
+          tries_before(after, source, target) == tries_before(before, source, target)
+        }
+    }
+  } by {
+    tries_only_grow(before, after, source, target)
+  }
+}
+
+spec fn moves_on(before: Stage, after: Stage) -> Bool {
+  match before {
+    :waiting | :finding => true
+    :searching(was) | :comparing(was) =>
+      after is :linked or (after is :searching(next) | :comparing(next) and was <= next)
+    :unreadable | :linked => after == before
+  }
+}
+
+proof fn tries_only_grow(before: [Stage], after: [Stage], source: Int, target: Int) {
+  require before.size == after.size, 0 <= source < target <= before.size
+  require every i in 0..before.size { moves_on(before[i], after[i]) }
+  claim tries_before(before, source, target) <= tries_before(after, source, target)
+  claim if every i in source + 1..target { before[i] is not :waiting | :finding } {
+    tries_before(after, source, target) == tries_before(before, source, target)
+  }
+
+  if target > source + 1 { tries_only_grow(before, after, source, target - 1) }
 }
