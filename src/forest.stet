@@ -38,7 +38,13 @@ pub fn Forest.lost(self, snapshot: Int) -> Set<ClumpId> {
 
 // Gives each matched clump of `source` its descendant in `target`, unless it already has one.
 pub fn Forest.link(edit self, source: Int, target: Int, matches: Map<ClumpId, Match>) {
-  require source < target
+  require 0 <= source < target < @snapshots.size
+
+  // A descendant is never replaced.
+  claim @nodes(source).size == (old self).nodes(source).size
+  claim every index, node in (old self).nodes(source) {
+    node.descendant is none or @nodes(source)[index] == node
+  }
 
   :readable(nodes) = edit @snapshots[source] else panic("only a readable snapshot is compared")
   for edit node in nodes {
@@ -53,6 +59,13 @@ pub type Gap = direct | unreadable | vanished | both
 
 pub fn Forest.gap(self, source: Int, target: Int) -> Gap {
   require 0 <= source < target < @snapshots.size
+
+  // Every link that skips a snapshot is marked, with each reason that applies.
+  claim (result is :direct) == (target == source + 1)
+  claim (result is :unreadable | :both)
+    == any at in source + 1..target { @snapshots[at] is :unreadable(_) }
+  claim (result is :vanished | :both)
+    == any at in source + 1..target { @snapshots[at] is not :unreadable(_) }
 
   skipped = @snapshots[source + 1..target]
   match (
