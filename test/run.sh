@@ -68,3 +68,9 @@ wait $run || code=$?
 [ ! -e out/.galaxy-trees.scratch/0 ]
 if kill -0 "$(cat finder-pid)" 2> /dev/null; then echo "the finder is still running"; exit 1; fi
 cmp in-place/trees.txt out/trees.txt
+
+# The output may go in the folder that has the snapshots and the programs.
+printf '#!/bin/sh\ncat "$1"\n' > local-finder
+chmod +x local-finder
+expect_exit 0 --finder ./local-finder --fetch cp --out . a
+[ -s trees.txt ]
