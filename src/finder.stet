@@ -59,8 +59,9 @@ fn Finder.run_on(self, snapshot: Str) -> List<u8> {
 }
 
 fn output_of(role: Str, command: Command, timeout: Duration) -> List<u8> {
-  // The program may be a script, and nothing that it starts may outlive its turn.
-  options = exec.Start { error: :inherit, group: :tree(0s) }
+  // The program may be a script, and nothing that it starts may outlive its turn. Its helpers get
+  // time to exit, or a race with them would decide whether the snapshot is readable.
+  options = exec.Start { error: :inherit, group: :tree(10s) }
   run = exec.run(command, options, timeout) catch e {
     if e.reason is :timed_out { fail Unreadable { reason: "the {role} took over {timeout}" } }
     if e.reason is :output_incomplete {

@@ -74,3 +74,8 @@ printf '#!/bin/sh\ncat "$1"\n' > local-finder
 chmod +x local-finder
 expect_exit 0 --finder ./local-finder --fetch cp --out . a
 [ -s trees.txt ]
+
+# A helper that ends just after its finder doesn't make the snapshot unreadable.
+printf '#!/bin/sh\nsleep 0.5 &\ncat "$1"\n' > lingering-finder
+chmod +x lingering-finder
+expect_exit 0 --finder ./lingering-finder --out out a
