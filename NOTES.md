@@ -13,3 +13,13 @@
 4. No more snapshots are on my disk at once than I allowed, and my originals are never touched.
 5. Every clump is in exactly one tree, and every link that skips a snapshot is marked with the reason.
 6. A run that fails or is stopped never leaves me partial trees.
+
+## Other rules
+- A particle may be in several clumps of a snapshot, and counts for each. One that's repeated in a clump counts once.
+- A list is malformed if it repeats a clump number or has a clump with no particles. An empty list is a readable snapshot with no clumps.
+- A fetcher or finder that leaves a process running for over 10 s makes its snapshot unreadable, and that process is killed.
+- The run fails, and leaves any earlier trees.txt, if a program can't be started, a copy can't be removed or no snapshot is readable.
+- A second run with the same `--out` is refused while the first is going.
+- A fetched copy has the last part of its snapshot's name, and anything that the finder writes beside it is removed with it.
+- A snapshot's name can't begin with - or +, which a program could take for an option. Snapshots are numbered from 0.
+- Trees are in order of their last clumps: latest snapshot first, and then lowest clump number. Progenitors that share equally many particles are in that order too.

@@ -1,0 +1,3 @@
+1: 1 2 3 4 5
+2: 6 7 8
+3: 20 21

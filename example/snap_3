@@ -1,0 +1,1 @@
+This snapshot is damaged.
