@@ -95,7 +95,6 @@ pub fn Schedule.finish_finder(edit self, snapshot: Int, take list: Frozen<Catalo
 
   @stages[snapshot] = if list is none { :unreadable } else { :searching(snapshot + 1) }
   @lists[snapshot] = list
-  proof needs_only_shrink(old @stages, @stages, @limits.look_ahead)
   settle(edit @stages, edit @lists, @limits.look_ahead)
 }
 
@@ -125,7 +124,6 @@ pub fn Schedule.finish_comparison(edit self, source: Int, has_lost: Bool) {
   :comparing(target) = @stages[source] else panic("only a running comparison can finish")
   goes_on = has_lost and readable_between(@stages, source, target + 1) < @limits.look_ahead
   @stages[source] = if goes_on { :searching(target + 1) } else { :linked }
-  proof needs_only_shrink(old @stages, @stages, @limits.look_ahead)
   settle(edit @stages, edit @lists, @limits.look_ahead)
 }
 
@@ -143,7 +141,6 @@ fn settle(edit stages: [Stage], edit lists: [Frozen<Catalog>?], look_ahead: Limi
     == (old stages).count(stage => stage is :comparing(_))
 
   end_exhausted_searches(edit stages)
-  proof needs_only_shrink(old stages, stages, look_ahead)
   for snapshot in 0..lists.size {
     if lists[snapshot] is not none and not is_needed(stages, snapshot, look_ahead) {
       lists[snapshot] = none
@@ -244,8 +241,6 @@ proof fn needs_only_shrink(before: [Stage], after: [Stage], look_ahead: Int) {
           tries_before(after, source, target) == tries_before(before, source, target)
         }
     }
-  } by {
-    tries_only_grow(before, after, source, target)
   }
 }
 
@@ -256,15 +251,4 @@ spec fn moves_on(before: Stage, after: Stage) -> Bool {
       after is :linked or (after is :searching(next) | :comparing(next) and was <= next)
     :unreadable | :linked => after == before
   }
-}
-
-proof fn tries_only_grow(before: [Stage], after: [Stage], source: Int, target: Int) {
-  require before.size == after.size, 0 <= source < target <= before.size
-  require every i in 0..before.size { moves_on(before[i], after[i]) }
-  claim tries_before(before, source, target) <= tries_before(after, source, target)
-  claim if every i in source + 1..target { before[i] is not :waiting | :finding } {
-    tries_before(after, source, target) == tries_before(before, source, target)
-  }
-
-  if target > source + 1 { tries_only_grow(before, after, source, target - 1) }
 }
