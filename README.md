@@ -51,7 +51,7 @@ On four cores, 300 snapshots with 2 million clumped particles each, and 3.4 mill
 Proved:
 - A comparison of two lists counts shared particles exactly, picks the clump that shares the most, breaks a tie by the lowest number, and misses no match. A descendant is never replaced.
 - The schedule holds a particle list exactly while an unfinished comparison could need it, so no comparison finds a list gone.
-- A search never passes a snapshot that's merely slow, or goes beyond the look-ahead.
+- A search never passes a snapshot that's merely slow, or goes beyond the look-ahead. A comparison that leaves clumps lost only ends their search if the look-ahead or the readable snapshots have run out.
 - The schedule never has more than `--on-disk` snapshots or `--comparisons` comparisons under way. A fetched snapshot only counts as read or unreadable once its copy has been removed.
 - The kind of gap that's worked out for a link names each reason that applies, and is none only between neighbors.
 

@@ -44,16 +44,21 @@ spec fn could_need(stages: [Stage], snapshot: Int, look_ahead: Int) -> Bool {
 
   stages[snapshot] is :searching(_) | :comparing(_)
     or (stages[snapshot] is :linked and any source in 0..snapshot {
-      stages[source].has_yet_to_pass(snapshot)
-        and tries_before(stages, source, snapshot) < look_ahead
+      is_short_of(stages[source], snapshot) and tries_before(stages, source, snapshot) < look_ahead
     })
+}
+
+// These specs don't call the code's own tests of a Stage, so that a slip in one can't hide.
+spec fn is_short_of(stage: Stage, snapshot: Int) -> Bool {
+  stage is :waiting | :finding
+    or (stage is :searching(next) | :comparing(next) and next <= snapshot)
 }
 
 // How many comparisons a search from `source` is known to make before it gets to `target`.
 spec fn tries_before(stages: [Stage], source: Int, target: Int) -> Int {
   require 0 <= source < target <= stages.size
 
-  stages[source + 1..target].count(stage => stage.is_readable())
+  stages[source + 1..target].count(stage => stage is not :waiting | :finding | :unreadable)
 }
 
 // No search has passed a snapshot that isn't in yet, or gone beyond the look-ahead.
@@ -121,6 +126,12 @@ pub fn Schedule.start_comparison(edit self) -> Comparison? {
 
 // `has_lost` says whether some of the source's clumps still have no descendant.
 pub fn Schedule.finish_comparison(edit self, source: Int, has_lost: Bool) {
+  // Lost clumps are only given up at the end of the look-ahead, or of the readable snapshots.
+  claim if has_lost and @stages[source] is :linked and (old @stages)[source] is :comparing(last) {
+    tries_before(old @stages, source, last + 1) >= @limits.look_ahead
+      or every later in last + 1..@stages.size { @stages[later] is :unreadable }
+  }
+
   :comparing(target) = @stages[source] else panic("only a running comparison can finish")
   goes_on = has_lost and readable_between(@stages, source, target + 1) < @limits.look_ahead
   @stages[source] = if goes_on { :searching(target + 1) } else { :linked }
@@ -135,6 +146,7 @@ fn settle(edit stages: [Stage], edit lists: [Frozen<Catalog>?], look_ahead: Limi
   }
 
   claim every i in 0..stages.size { (lists[i] is not none) == could_need(stages, i, look_ahead) }
+  claim every i in 0..stages.size { is_same_or_exhausted(old stages, i, stages[i]) }
   claim searches_are_sound(stages, look_ahead)
   claim stages.count(stage => stage is :finding) == (old stages).count(stage => stage is :finding)
   claim stages.count(stage => stage is :comparing(_))
@@ -148,11 +160,17 @@ fn settle(edit stages: [Stage], edit lists: [Frozen<Catalog>?], look_ahead: Limi
   }
 }
 
-fn end_exhausted_searches(edit stages: [Stage]) {
-  claim every i in 0..stages.size {
-    stages[i] == (old stages)[i] or ((old stages)[i] is :searching(_) and stages[i] is :linked)
-  }
+spec fn is_same_or_exhausted(before: [Stage], source: Int, after: Stage) -> Bool {
+  require 0 <= source < before.size
 
+  after == before[source]
+    or (after is :linked
+      and before[source] is :searching(next)
+      and every later, stage in before { later < next or stage is :unreadable })
+}
+
+fn end_exhausted_searches(edit stages: [Stage]) {
+  claim every i in 0..stages.size { is_same_or_exhausted(old stages, i, stages[i]) }
   claim stages.count(stage => stage is :finding) == (old stages).count(stage => stage is :finding)
   claim stages.count(stage => stage is :comparing(_))
     == (old stages).count(stage => stage is :comparing(_))
