@@ -178,7 +178,7 @@ fn expect_model_trees(universe: Universe, on_disk: Few, comparisons: Few) {
 
     has_gaps = universe.skies.any(sky => sky.members is none)
     expect build(arguments).exit_code == if has_gaps { 3 } else { 0 }
-    expect rows().sorted() == universe.rows()
+    expect rows() == universe.rows()
   })
 }
 
@@ -228,7 +228,7 @@ test "whatever fails, trees.txt is the old file or a whole new one" {
       }
     })
 
-    expect rows().sorted() == Universe { skies, look_ahead: 3, min_shared: 1 }.rows()
+    expect rows() == Universe { skies, look_ahead: 3, min_shared: 1 }.rows()
     if result.exit_code == 0 { expect rows().size == 6 }
   })
 }

@@ -38,11 +38,6 @@ fn Universe.descendant(self, snapshot: Int, clump: Int) -> (Int, Int, Int)? {
   none
 }
 
-fn Universe.root(self, snapshot: Int, clump: Int) -> (Int, Int) {
-  (later, other, _) = @descendant(snapshot, clump) else return (snapshot, clump)
-  @root(later, other)
-}
-
 fn Universe.link_columns(self, snapshot: Int, clump: Int) -> Text {
   (later, other, shared) = @descendant(snapshot, clump) else return "-1 -1 0 -"
   skipped = @skies[snapshot + 1..later]
@@ -53,18 +48,35 @@ fn Universe.link_columns(self, snapshot: Int, clump: Int) -> Text {
   "{later} {other} {shared} {marks.join("+")}"
 }
 
-// Returns a row for each clump, sorted as text.
-pub fn Universe.rows(self) -> List<Text> {
-  var roots = List<(Int, Int)>(), rows = List<Text>()
+// Returns each clump's snapshot and number: latest snapshot first, and then lowest number.
+fn Universe.clumps(self) -> List<(Int, Int)> {
+  var clumps = List<(Int, Int)>()
   for snapshot, sky in reverse @skies {
-    for clump in sky.clumps() {
-      root = @root(snapshot, clump)
-      roots.push_unique(root)
-      tree = roots.find(root) else panic("it was just added")
-      size = sky.particles(clump).size
-      rows.push("{tree} {snapshot} {clump} {size} {@link_columns(snapshot, clump)}")
+    for clump in sky.clumps() { clumps.push((snapshot, clump)) }
+  }
+
+  clumps
+}
+
+// Returns a clump's row, and then the branch of each progenitor, from the most shared to the least.
+fn Universe.branch(self, tree: Int, snapshot: Int, clump: Int) -> List<Text> {
+  size = @skies[snapshot].particles(clump).size
+  var rows: List<Text> = ["{tree} {snapshot} {clump} {size} {@link_columns(snapshot, clump)}"]
+  for shared in reverse 1..size + 1 {
+    for (earlier, other) in @clumps() {
+      if earlier < snapshot and @descendant(earlier, other) == (snapshot, clump, shared) {
+        rows.append(@branch(tree, earlier, other))
+      }
     }
   }
 
-  rows.sorted()
+  rows
+}
+
+// Returns a row for each clump, in the order that they should be written.
+pub fn Universe.rows(self) -> List<Text> {
+  roots = @clumps().filter(((snapshot, clump)) => @descendant(snapshot, clump) is none)
+  var rows = List<Text>()
+  for tree, (snapshot, clump) in roots { rows.append(@branch(tree, snapshot, clump)) }
+  rows
 }

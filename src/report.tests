@@ -47,6 +47,21 @@ test "trees are written depth first, with the main branch first" {
     """
 }
 
+test "of progenitors that share equally, the latest comes first, and then the lowest number" {
+  var trees = forest_of(["1: 1\n2: 2\n3: 5 6", "8: 3\n9: 4", "7: 1 2 3 4 5 6"])
+  for from in [(0, u64(1)), (0, 2), (1, 8), (1, 9)] { join(edit trees, from, (2, 7), 1) }
+  join(edit trees, (0, 3), (2, 7), 2)
+  expect text_of(trees).ends_with("""
+    0 2 7 6 -1 -1 0 -
+    0 0 3 2 2 7 2 vanished
+    0 1 8 1 2 7 1 -
+    0 1 9 1 2 7 1 -
+    0 0 1 1 2 7 1 vanished
+    0 0 2 1 2 7 1 vanished
+
+    """)
+}
+
 test "each kind of gap has its own mark" {
   (first, second, expected) =
     each(("x", "x", "unreadable"), ("", "", "vanished"), ("", "x", "unreadable+vanished"))
