@@ -59,6 +59,44 @@ test "a list that's cut short, late or malformed isn't used" {
   })
 }
 
+test "the defaults are the ones that README.md gives" {
+  (option, value) =
+    each(("--on-disk", 3), ("--comparisons", 2), ("--look-ahead", 3), ("--min-shared", 1))
+  with_tool(() => {
+    help = run_command("--help").stdout.lines()
+    expect help.any(line => line.contains(option) and line.ends_with("({value} by default)"))
+  })
+}
+
+test "by default, a clump may vanish from two readable snapshots but not from three" {
+  with_tool(() => {
+    lists("seen", "1: 1")
+    lists("empty", "")
+    expect build("seen empty empty seen").exit_code == 0
+    expect rows() == ["0 3 1 1 -1 -1 0 -", "0 0 1 1 3 1 1 vanished"]
+    expect build("seen empty empty empty seen").exit_code == 0
+    expect rows() == ["0 4 1 1 -1 -1 0 -", "1 0 1 1 -1 -1 0 -"]
+  })
+}
+
+test "as many snapshots are fetched at once as are allowed, which is three by default" {
+  (option, allowed) = each(("", 3), ("--on-disk 1", 1), ("--on-disk 5", 5))
+  with_tool(() => {
+    Exec.register("get", Script { steps: [:sleep(10s)] })
+    Exec.register("fof", Script { steps: [:sleep(10s)] })
+    process = start_command("--finder fof --fetch get --out out {option} s s s s s s s s s s")
+    wait(5s)
+
+    // A snapshot keeps its place until the finder is done with it too.
+    for turns in [1, 1, 2] {
+      expect Exec.calls.count(call => call[0] == "get") == turns * allowed
+      wait(10s)
+    }
+
+    expect process.wait_for_exit(5m) == 0
+  })
+}
+
 test "a slow snapshot takes up one place, and the others go on" {
   with_tool(() => {
     lists("slow", "1: 1", 100s)
