@@ -13,6 +13,11 @@ pub data Finder { program: cli.Setting, fetcher: cli.Setting?, scratch: Path, ti
 pub data Unreadable { reason: Text }
 
 pub fn Finder.list_clumps(self, number: Int, snapshot: Str) -> Frozen<Catalog> {
+  // A snapshot only counts as readable if neither program failed, and what was printed was parsed.
+  claim if succeeds { output_of never failed }
+  claim if succeeds { catalog.parse returned _ }
+  claim before catalog.parse(parsed) { last output_of("finder", _, _) returned parsed }
+
   listing = match @fetcher {
     some(fetcher) => @run_on_copy(fetcher, snapshot, "{@scratch}/{number}")
     none => @run_on(snapshot)
@@ -59,6 +64,14 @@ fn Finder.run_on(self, snapshot: Str) -> List<u8> {
 }
 
 fn output_of(role: Str, command: Command, timeout: Duration) -> List<u8> {
+  // Output is only used if the program exited with 0, and nothing that it started was cut short.
+  claim if succeeds {
+    last exec.run(_, _, _, _, _, _) returned run
+      and run.complete
+      and run.status is :exited(0)
+      and result == run.unchecked_output
+  }
+
   // The program may be a script, and nothing that it starts may outlive its turn. Its helpers get
   // time to exit, or a race with them would decide whether the snapshot is readable.
   options = exec.Start { error: :inherit, group: :tree(10s) }

@@ -2,7 +2,9 @@
 import exec { Script }
 import random
 import sim
-import server/scenarios { CommandResult, read_file, run_command, start_command, wait, write_file }
+import server/scenarios {
+  CommandResult, main_host, read_file, run_command, start_command, wait, write_file,
+}
 import ./model { Few, Sky, Universe }
 
 with scenarios
@@ -56,6 +58,18 @@ test "a list that's cut short, late or malformed isn't used" {
     result = build("--timeout 10s a b c")
     expect result.exit_code == 3 and result.stderr.contains("b: unreadable: {reason}\n")
     expect rows() == ["0 2 2 1 -1 -1 0 -", "0 0 1 1 2 2 1 unreadable"]
+  })
+}
+
+test "a finder or fetcher that leaves a process running makes its snapshot unreadable" {
+  (option, role) = each(("", "finder"), ("--fetch get", "fetcher"))
+  with_tool(() => {
+    Exec.register("get", Script {})
+    Exec.register("fof", Script { steps: [:stdout("1: 1\n")] })
+    Exec.killed_leftovers.answer_next(true)
+    expect build("{option} --on-disk 1 a b").exit_code == 3
+    expect saved().contains("(a): unreadable: the {role} left a process running\n")
+    expect rows() == ["0 1 1 1 -1 -1 0 -"]
   })
 }
 
@@ -182,6 +196,20 @@ test "copies that a killed run left are removed before any more are fetched" {
     wait(1s)
     expect read_file("out/.galaxy-trees.scratch/7/h") is none
     expect process.wait_for_exit(2m) == 0
+  })
+}
+
+test "a copy that can't be removed ends the run before another is fetched" {
+  finder_code = each(0, 1)
+  with_tool(() => {
+    Exec.register("get", Script { steps: [:sleep(10s)] })
+    Exec.register("fof", Script { code: finder_code })
+    process = start_command("--finder fof --fetch get --out out --on-disk 1 a b")
+    wait(1s)
+    write_file("out/.galaxy-trees.scratch/0/a", "particles")
+    main_host().edit_disk(disk => disk.denied = ["out/.galaxy-trees.scratch/0/a"])
+    expect process.wait_for_exit(1m) == 1 and saved() == "old trees"
+    expect Exec.calls.count(call => call[0] == "get") == 1
   })
 }
 

@@ -1,0 +1,29 @@
+#!/bin/sh
+# Runs the built program with finders that print a good list and then misbehave.
+set -eu
+
+cat > finder <<'END'
+#!/bin/sh
+echo '1: 1 2'
+case $1 in
+  leaves) sleep 100 & echo $! > leftover-pid ;;
+  dies) kill -9 $$ ;;
+esac
+END
+chmod +x finder
+
+code=0
+"$PROGRAM" --finder ./finder --out out first leaves dies last 2> err || code=$?
+[ $code = 3 ] || { cat err; exit 1; }
+
+sed 1d out/trees.txt > actual
+diff - actual <<'END'
+# snapshot 0 (first): 1 clump
+# snapshot 1 (leaves): unreadable: the finder left a process running
+# snapshot 2 (dies): unreadable: the finder was killed by signal 9
+# snapshot 3 (last): 1 clump
+0 3 1 2 -1 -1 0 -
+0 0 1 2 3 1 2 unreadable
+END
+
+if kill -0 "$(cat leftover-pid)" 2> /dev/null; then echo "the leftover is still running"; exit 1; fi
