@@ -33,6 +33,7 @@ pub type Schedule {
   claim @stages.count(stage => stage is :finding) <= @limits.finders
   claim @stages.count(stage => stage is :comparing(_)) <= @limits.comparisons
   claim searches_are_sound(@stages, @limits.look_ahead)
+  claim no_search_is_exhausted(@stages)
   // A list is held exactly while an unfinished comparison could need it.
   claim every snapshot in 0..@stages.size {
     (@lists[snapshot] is not none) == could_need(@stages, snapshot, @limits.look_ahead)
@@ -73,6 +74,37 @@ spec fn searches_are_sound(stages: [Stage], look_ahead: Int) -> Bool {
   }
 }
 
+// A search that had only unreadable snapshots ahead of it would wait forever.
+spec fn no_search_is_exhausted(stages: [Stage]) -> Bool {
+  every stage in stages {
+    if stage is :searching(next) { not are_unreadable(stages, next, stages.size) }
+  }
+}
+
+pub spec fn are_unreadable(stages: [Stage], start: Int, end: Int) -> Bool {
+  every at, stage in stages {
+    if start <= at < end { stage is :unreadable }
+  }
+}
+
+// The search from `source` has only unreadable snapshots between it and `target`, which is in.
+pub spec fn can_compare(stages: [Stage], source: Int, target: Int) -> Bool {
+  stages.get(source) is some(:searching(next))
+    and next <= target
+    and are_unreadable(stages, next, target)
+    and stages.get(target) is some(:searching(_) | :comparing(_) | :linked)
+}
+
+pub spec fn has_ready_comparison(stages: [Stage]) -> Bool {
+  any source in 0..stages.size {
+    any target in 0..stages.size { can_compare(stages, source, target) }
+  }
+}
+
+pub spec fn has_job_under_way(stages: [Stage]) -> Bool {
+  any stage in stages { stage is :finding | :comparing(_) }
+}
+
 pub fn Schedule.new(snapshots: Size, limits: Limits) -> Schedule {
   Schedule {
     limits,
@@ -81,11 +113,42 @@ pub fn Schedule.new(snapshots: Size, limits: Limits) -> Schedule {
   }
 }
 
-pub fn Schedule.is_done(self) -> Bool { @stages.all(stage => stage is :linked | :unreadable) }
+pub fn Schedule.is_done(self) -> Bool {
+  claim result == every stage in @stages { stage is :linked | :unreadable }
+
+  @stages.all(stage => stage is :linked | :unreadable)
+}
+
+// Until the schedule is done, there's a job to wait for or one to start.
+pub proof fn is_never_stuck(schedule: Schedule) {
+  claim schedule.is_done()
+    or has_job_under_way(schedule.stages)
+    or has_ready_comparison(schedule.stages)
+    or schedule.stages.has(:waiting)
+
+  stages = schedule.stages
+  if stages.find_where(stage => stage is :searching(_)) is some(source)
+      and stages[source] is :searching(next)
+      and stages[next..].find_where(stage => stage is not :unreadable) is some(skipped) {
+    prove stages[next + skipped] is :waiting | :finding
+      or can_compare(stages, source, next + skipped)
+  }
+}
 
 // Returns a snapshot to give to the finder. None starts while a comparison is ready, since lists
 // would pile up in memory if the finder were faster than the comparisons.
 pub fn Schedule.start_finder(edit self) -> Int? {
+  // A finder starts whenever there's room for it, unless it gives way to a comparison.
+  claim (result is not none)
+    == ((old @stages).has(:waiting)
+      and (old @stages).count(stage => stage is :finding) < @limits.finders
+      and not has_ready_comparison(old @stages))
+  claim match result {
+    some(snapshot) => (old @stages).find(:waiting) == snapshot
+      and @stages == (old @stages).with_item_at(snapshot, :finding)
+    none => @stages == old @stages
+  }
+
   if @stages.count(stage => stage is :finding) >= @limits.finders { return none }
   if ready_comparison(@stages) is not none { return none }
 
@@ -107,11 +170,16 @@ pub fn Schedule.start_comparison(edit self) -> Comparison? {
   // No comparison finds that one of its lists has been dropped.
   claim never panics
 
+  // A comparison starts whenever one is ready and there's room for it.
+  claim (result is not none)
+    == (has_ready_comparison(old @stages)
+      and (old @stages).count(stage => stage is :comparing(_)) < @limits.comparisons)
+
   // A search skips only unreadable snapshots, and never one that's merely slow.
-  claim if result is some(Comparison { source, target, .. }) {
-    (old @stages).get(source) is some(:searching(next))
-      and 0 <= next <= target < @stages.size
-      and every skipped in next..target { @stages[skipped] is :unreadable }
+  claim match result {
+    some(Comparison { source, target, .. }) => can_compare(old @stages, source, target)
+      and @stages == (old @stages).with_item_at(source, :comparing(target))
+    none => @stages == old @stages
   }
 
   if @stages.count(stage => stage is :comparing(_)) >= @limits.comparisons { return none }
@@ -148,6 +216,7 @@ fn settle(edit stages: [Stage], edit lists: [Frozen<Catalog>?], look_ahead: Limi
   claim every i in 0..stages.size { (lists[i] is not none) == could_need(stages, i, look_ahead) }
   claim every i in 0..stages.size { is_same_or_exhausted(old stages, i, stages[i]) }
   claim searches_are_sound(stages, look_ahead)
+  claim no_search_is_exhausted(stages)
   claim stages.count(stage => stage is :finding) == (old stages).count(stage => stage is :finding)
   claim stages.count(stage => stage is :comparing(_))
     == (old stages).count(stage => stage is :comparing(_))
@@ -170,6 +239,7 @@ spec fn is_same_or_exhausted(before: [Stage], source: Int, after: Stage) -> Bool
 }
 
 fn end_exhausted_searches(edit stages: [Stage]) {
+  claim no_search_is_exhausted(stages)
   claim every i in 0..stages.size { is_same_or_exhausted(old stages, i, stages[i]) }
   claim stages.count(stage => stage is :finding) == (old stages).count(stage => stage is :finding)
   claim stages.count(stage => stage is :comparing(_))
@@ -184,11 +254,9 @@ fn end_exhausted_searches(edit stages: [Stage]) {
 
 // Returns the earliest search whose next snapshot has been read, and that snapshot.
 fn ready_comparison(stages: [Stage]) -> (Int, Int)? {
-  claim if result is some((source, target)) {
-    stages.get(source) is some(:searching(next))
-      and 0 <= next <= target < stages.size
-      and stages[target].is_readable()
-      and every skipped in next..target { stages[skipped] is :unreadable }
+  claim match result {
+    some((source, target)) => can_compare(stages, source, target)
+    none => not has_ready_comparison(stages)
   }
 
   for source, stage in stages {
