@@ -105,6 +105,23 @@ pub spec fn has_job_under_way(stages: [Stage]) -> Bool {
   any stage in stages { stage is :finding | :comparing(_) }
 }
 
+// The most times that a job can yet start or finish. Each lowers it, so they can't go on forever.
+pub spec fn steps_left(stages: [Stage]) -> Int {
+  claim result >= 0
+
+  stages.sum(stage => steps_left_for(stage, stages.size))
+}
+
+spec fn steps_left_for(stage: Stage, snapshots: Int) -> Int {
+  match stage {
+    :waiting => 2 * snapshots + 4
+    :finding => 2 * snapshots + 3
+    :searching(next) => 2 * max(snapshots - next, 0) + 2
+    :comparing(next) => 2 * max(snapshots - next, 0) + 1
+    :unreadable | :linked => 0
+  }
+}
+
 pub fn Schedule.new(snapshots: Size, limits: Limits) -> Schedule {
   Schedule {
     limits,
@@ -149,6 +166,8 @@ pub fn Schedule.start_finder(edit self) -> Int? {
     none => @stages == old @stages
   }
 
+  claim result is none or steps_left(@stages) < steps_left(old @stages)
+
   if @stages.count(stage => stage is :finding) >= @limits.finders { return none }
   if ready_comparison(@stages) is not none { return none }
 
@@ -160,6 +179,7 @@ pub fn Schedule.start_finder(edit self) -> Int? {
 // `list` is none if the snapshot was unreadable.
 pub fn Schedule.finish_finder(edit self, snapshot: Int, take list: Frozen<Catalog>?) {
   require @stages.get(snapshot) is some(:finding)
+  claim steps_left(@stages) < steps_left(old @stages)
 
   @stages[snapshot] = if list is none { :unreadable } else { :searching(snapshot + 1) }
   @lists[snapshot] = list
@@ -182,6 +202,8 @@ pub fn Schedule.start_comparison(edit self) -> Comparison? {
     none => @stages == old @stages
   }
 
+  claim result is none or steps_left(@stages) < steps_left(old @stages)
+
   if @stages.count(stage => stage is :comparing(_)) >= @limits.comparisons { return none }
 
   (source, target) = try ready_comparison(@stages)
@@ -200,6 +222,8 @@ pub fn Schedule.finish_comparison(edit self, source: Int, has_lost: Bool) {
       or every later in last + 1..@stages.size { @stages[later] is :unreadable }
   }
 
+  claim steps_left(@stages) < steps_left(old @stages)
+
   :comparing(target) = @stages[source] else panic("only a running comparison can finish")
   goes_on = has_lost and readable_between(@stages, source, target + 1) < @limits.look_ahead
   @stages[source] = if goes_on { :searching(target + 1) } else { :linked }
@@ -217,6 +241,7 @@ fn settle(edit stages: [Stage], edit lists: [Frozen<Catalog>?], look_ahead: Limi
   claim every i in 0..stages.size { is_same_or_exhausted(old stages, i, stages[i]) }
   claim searches_are_sound(stages, look_ahead)
   claim no_search_is_exhausted(stages)
+  claim steps_left(stages) <= steps_left(old stages)
   claim stages.count(stage => stage is :finding) == (old stages).count(stage => stage is :finding)
   claim stages.count(stage => stage is :comparing(_))
     == (old stages).count(stage => stage is :comparing(_))
