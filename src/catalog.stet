@@ -10,9 +10,16 @@ pub fn Member.is_before(self, other: Member) -> Bool {
   @particle < other.particle or (@particle == other.particle and @clump < other.clump)
 }
 
-// The clumps are in order of id. The members' order lets two catalogs be compared in one pass.
+// The members' order lets two catalogs be compared in one pass.
 pub type Catalog { pub readonly clumps: List<Clump>, pub readonly members: List<Member> }
-  where every i in 1..members.size { members[i - 1].is_before(members[i]) }
+  where every i in 1..members.size { members[i - 1].is_before(members[i]) },
+    every i in 1..clumps.size { clumps[i - 1].id < clumps[i].id }
+  // No particle is in a clump that isn't listed, so no link can lead to one.
+  claim every member in @members { has_clump(@clumps, member.clump) }
+
+pub spec fn has_clump(clumps: [Clump], id: ClumpId) -> Bool {
+  any clump in clumps { clump.id == id }
+}
 
 pub table Problem | message: Str {
   bad_clump       | "expected a clump number and a colon"
@@ -30,11 +37,15 @@ type ClumpLine { number: Int, id: ClumpId, particles: [u8] }
 pub fn parse(listing: [u8]) -> Catalog {
   var sizes = Map<ClumpId, Int>(), members = List<Member>()
   for line in clump_lines(listing) {
+    invariant every member in members { sizes.has(member.clump) }
+
     number = line.number
     if sizes.has(line.id) { fail BadLine { number, problem: :repeated_clump } }
 
     start = members.size
     for word in line.particles.words() {
+      invariant every member in members { sizes.has(member.clump) or member.clump == line.id }
+
       particle = word.to_u64() else fail BadLine { number, problem: :bad_particle }
       members.push(Member { particle, clump: line.id })
     }
@@ -46,11 +57,16 @@ pub fn parse(listing: [u8]) -> Catalog {
   // The sort is stable, so each particle's clumps stay in order of id.
   members.sort_by_int(member => sort_key(member.particle))
   for i in 1..members.size {
+    invariant every member in members { sizes.has(member.clump) }
+
     if members[i] == members[i - 1] { sizes[members[i].clump] -= 1 }
   }
 
   members.dedup()
-  Catalog { clumps: sizes.map((id, particles) => Clump { id, particles }), members }
+  prove every member in members { sizes.has(member.clump) }
+  clumps = sizes.map((id, particles) => Clump { id, particles })
+  prove every id, _ in sizes { has_clump(clumps, id) }
+  Catalog { clumps, members }
 }
 
 // Returns the lines in order of clump id, without blank lines and comments.

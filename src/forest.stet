@@ -11,18 +11,28 @@ pub data Place { snapshot: Int, index: Int }
 
 pub type Forest { pub readonly snapshots: List<Snapshot> }
 
+pub spec fn changes_only(before: Forest, after: Forest, snapshot: Int) -> Bool {
+  after.snapshots.size == before.snapshots.size
+    and every other, was in before.snapshots { other == snapshot or after.snapshots[other] == was }
+}
+
 pub fn Forest.new(snapshots: Size) -> Forest {
   Forest { snapshots: List<Snapshot>.filled(snapshots, :pending) }
 }
 
 pub fn Forest.add_clumps(edit self, snapshot: Int, clumps: [Clump]) {
   require @snapshots[snapshot] is :pending
+  claim changes_only(old self, self, snapshot)
+  claim @snapshots[snapshot] is :readable(nodes)
+    and nodes.size == clumps.size
+    and every index, node in nodes { node.clump == clumps[index] and node.descendant is none }
 
   @snapshots[snapshot] = :readable(clumps.map(clump => Node { clump }))
 }
 
 pub fn Forest.add_unreadable(edit self, snapshot: Int, reason: Str) {
   require @snapshots[snapshot] is :pending
+  claim changes_only(old self, self, snapshot) and @snapshots[snapshot] is :unreadable(_)
 
   @snapshots[snapshot] = :unreadable(reason)
 }
@@ -33,6 +43,12 @@ pub fn Forest.nodes(self, snapshot: Int) -> [Node] {
 
 // Returns the clumps that have no descendant yet.
 pub fn Forest.lost(self, snapshot: Int) -> Set<ClumpId> {
+  claim every id: ClumpId {
+    result.has(id)
+      == (@snapshots[snapshot] is :readable(nodes)
+        and any node in nodes { node.clump.id == id and node.descendant is none })
+  }
+
   Set.of(@nodes(snapshot).filter(node => node.descendant is none).map(node => node.clump.id))
 }
 
@@ -40,17 +56,39 @@ pub fn Forest.lost(self, snapshot: Int) -> Set<ClumpId> {
 pub fn Forest.link(edit self, source: Int, target: Int, matches: Map<ClumpId, Match>) {
   require 0 <= source < target < @snapshots.size
 
-  // A descendant is never replaced.
-  claim @nodes(source).size == (old self).nodes(source).size
-  claim every index, node in (old self).nodes(source) {
-    node.descendant is none or @nodes(source)[index] == node
-  }
+  claim changes_only(old self, self, source)
+  claim (old @snapshots)[source] is :readable(before)
+    and @snapshots[source] is :readable(after)
+    and after.size == before.size
+    and every index, node in before { is_linked_as_matched(node, after[index], target, matches) }
 
   :readable(nodes) = edit @snapshots[source] else panic("only a readable snapshot is compared")
-  for edit node in nodes {
+  spec before = nodes
+  for done, edit node in nodes {
+    invariant every i in 0..done { is_linked_as_matched(before[i], nodes[i], target, matches) }
+    invariant every i in done..nodes.size { nodes[i] == before[i] }
+
     if node.descendant is none and matches.get(node.clump.id) is some(best) {
       node.descendant = Link { snapshot: target, clump: best.clump, shared: best.shared }
     }
+  }
+}
+
+// A lost clump gets exactly its match, and a descendant is never replaced.
+pub spec fn is_linked_as_matched(
+  before: Node,
+  after: Node,
+  target: Int,
+  matches: Map<ClumpId, Match>,
+) -> Bool {
+  if before.descendant is none and matches.get(before.clump.id) is some(best) {
+    after.clump == before.clump
+      and after.descendant is some(link)
+      and link.snapshot == target
+      and link.clump == best.clump
+      and link.shared == best.shared
+  } else {
+    after == before
   }
 }
 

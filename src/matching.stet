@@ -1,5 +1,5 @@
 // Compares two catalogs, to find where each clump's particles went.
-import ./catalog { Catalog, ClumpId, Member }
+import ./catalog { Catalog, ClumpId, Member, has_clump }
 
 // A clump of the later catalog, and how many particles it shares with a clump of the earlier one.
 pub data Match { clump: ClumpId, shared: Int }
@@ -46,6 +46,8 @@ pub fn best_matches(
       result.has(from) or overlap(earlier.members, later.members, from, to) < min_shared
     }
   }
+
+  claim every _, found in result { has_clump(later.clumps, found.clump) }
 
   pick_best(count_shared(earlier, later, sought), min_shared)
 }
