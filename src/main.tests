@@ -1,6 +1,5 @@
 // These tests run the real main on a simulated machine, with a scripted finder.
 import exec { Script }
-import random
 import sim
 import server/scenarios {
   CommandResult, main_host, read_file, run_command, start_command, wait, write_file,
@@ -231,10 +230,8 @@ fn expect_model_trees(universe: Universe, on_disk: Few, comparisons: Few) {
     var arguments = "--on-disk {on_disk} --comparisons {comparisons}"
     arguments.add(" --look-ahead {universe.look_ahead} --min-shared {universe.min_shared}")
     for number, sky in universe.skies {
-      lines =
-        sky.clumps().map(clump => "{clump}: {sky.particles(clump).map(id => "{id}").join(" ")}")
       script = Script {
-        steps: [:sleep(1s * Int(sky.seconds)), :stdout(lines.reversed().join("\n"))],
+        steps: [:sleep(1s * Int(sky.seconds)), :stdout(sky.listing())],
         code: if sky.members is none { 1 } else { 0 },
       }
 
@@ -248,19 +245,6 @@ fn expect_model_trees(universe: Universe, on_disk: Few, comparisons: Few) {
   })
 }
 
-// Generated lists are mostly short, so these are drawn from a seed. One sky in four is unreadable.
-fn random_skies(seed: u64) -> List<Sky> {
-  var rng = random.new(seed)
-  List.filled_by(8, number => {
-    members = List<(model.ClumpNumber, model.Particle)>.filled_by(
-      rng.below(14),
-      _ => (rng.below(4), rng.below(8)),
-    )
-    is_readable = number == 4 or rng.below(4) > 0
-    Sky { members: if is_readable { members } else { none }, seconds: u8(rng.below(60)) }
-  })
-}
-
 test "the trees match a plain model, whichever snapshot finishes first" (
   seed: u64,
   look_ahead: Few,
@@ -269,7 +253,7 @@ test "the trees match a plain model, whichever snapshot finishes first" (
   comparisons: Few,
 ) {
   expect_model_trees(
-    Universe { skies: random_skies(seed), look_ahead, min_shared },
+    Universe { skies: model.random_skies(seed), look_ahead, min_shared },
     on_disk,
     comparisons,
   )

@@ -1,4 +1,5 @@
 // A slow, plain statement of what the trees should be. It uses none of the program's code.
+import random
 
 // There are few clump and particle numbers, so that overlaps and ties are common.
 pub type ClumpNumber = Int where 0 <= it <= 3
@@ -15,6 +16,23 @@ pub fn Sky.particles(self, clump: Int) -> Set<Int> {
 
 pub fn Sky.clumps(self) -> List<Int> {
   [0, 1, 2, 3].filter(clump => not @particles(clump).is_empty())
+}
+
+// What a finder would print, with the clumps out of order.
+pub fn Sky.listing(self) -> Text {
+  lines = @clumps().map(clump => "{clump}: {@particles(clump).map(id => "{id}").join(" ")}")
+  lines.reversed().join("\n")
+}
+
+// Generated lists are mostly short, so these are drawn from a seed. One sky in four is unreadable.
+pub fn random_skies(seed: u64) -> List<Sky> {
+  var rng = random.new(seed)
+  List.filled_by(8, number => {
+    members =
+      List<(ClumpNumber, Particle)>.filled_by(rng.below(14), _ => (rng.below(4), rng.below(8)))
+    is_readable = number == 4 or rng.below(4) > 0
+    Sky { members: if is_readable { members } else { none }, seconds: u8(rng.below(60)) }
+  })
 }
 
 pub data Universe { skies: List<Sky>, look_ahead: Few, min_shared: Few }

@@ -214,6 +214,14 @@ pub fn Schedule.start_comparison(edit self) -> Comparison? {
   Comparison { source, target, earlier, later }
 }
 
+// This is quick, since two Frozen values that share one list are equal without a look inside.
+pub fn Schedule.is_running(self, comparison: Comparison) -> Bool {
+  Comparison { source, target, earlier, later } = comparison
+  @stages.get(source) == Stage.comparing(target)
+    and @lists[source] == earlier
+    and @lists[target] == later
+}
+
 // `has_lost` says whether some of the source's clumps still have no descendant.
 pub fn Schedule.finish_comparison(edit self, source: Int, has_lost: Bool) {
   // Lost clumps are only given up at the end of the look-ahead, or of the readable snapshots.

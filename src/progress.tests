@@ -1,0 +1,62 @@
+import sim
+import ./model { Few, Universe }
+import ./report
+
+fn perform(job: Job, universe: Universe) -> Outcome {
+  match job {
+    :compare(question) => :compared(question.answer())
+    :find(snapshot) => {
+      sky = universe.skies[snapshot]
+      if sky.members is none { return :unreadable(snapshot, "damaged") }
+      :found(snapshot, Frozen.of(catalog.parse(sky.listing())))
+    }
+  }
+}
+
+// A whole run's comparisons take no time, so only here can one be overtaken by any other job.
+test "jobs that finish in any order lead to the model's trees" (
+  seed: u64,
+  look_ahead: Few,
+  min_shared: Few,
+  finders: Few,
+  comparisons: Few,
+) {
+  universe = Universe { skies: model.random_skies(seed), look_ahead, min_shared }
+  count = universe.skies.size
+  var progress = Progress.new(count, Limits { finders, comparisons, look_ahead }, min_shared)
+  var running = List<Job>()
+  while not progress.schedule.is_done() {
+    while progress.next_job() is some(job) { running.push(job) }
+    progress.record(perform(running.remove(Sim.below(running.size)), universe))
+  }
+
+  var rows = List<Text>()
+  report.write(progress.trees, List<Text>.filled(count, "s"), line => {
+    if not line.starts_with("#") { rows.push(line.trim().utf8_lossy()) }
+  })
+
+  expect running.is_empty() and rows == universe.rows()
+}
+
+test "only the answer to a question that's open is accepted" {
+  var progress = Progress.new(2, Limits { finders: 1, comparisons: 1, look_ahead: 1 }, 1)
+  for listing in ["1: 1", "2: 1"] {
+    some(:find(snapshot)) = progress.next_job() else panic("a finder is next")
+    progress.record(:found(snapshot, Frozen.of(catalog.parse(listing))))
+  }
+
+  some(:compare(asked)) = progress.next_job() else panic("a comparison is next")
+  comparison = asked.comparison
+  for other in [
+    Question { ..asked, min_shared: 2 },
+    Question { ..asked, sought: Set() },
+    Question { ..asked, comparison: Comparison { ..comparison, target: 0 } },
+    Question { ..asked, comparison: Comparison { ..comparison, earlier: comparison.later } },
+    Question { ..asked, comparison: Comparison { ..comparison, later: comparison.earlier } },
+  ] {
+    expect not progress.is_waiting_for(:compared(other.answer()))
+  }
+
+  progress.record(:compared(asked.answer()))
+  expect not progress.is_waiting_for(:compared(asked.answer()))
+}
