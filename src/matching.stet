@@ -13,6 +13,46 @@ spec fn overlap(earlier: [Member], later: [Member], from: ClumpId, to: ClumpId) 
   )
 }
 
+// A match has the exact count. No clump shares more, and none with a lower number shares as many.
+pub spec fn is_best_match(
+  earlier: Catalog,
+  later: Catalog,
+  from: ClumpId,
+  to: ClumpId,
+  shared: Int,
+  min_shared: Int,
+) -> Bool {
+  has_clump(later.clumps, to)
+    and shared >= min_shared
+    and shared == overlap(earlier.members, later.members, from, to)
+    and every rival: ClumpId {
+      overlap(earlier.members, later.members, from, rival) < shared
+        or (overlap(earlier.members, later.members, from, rival) == shared and to <= rival)
+    }
+}
+
+// A clump is never called lost if enough of its particles are together in a later one.
+pub spec fn has_no_match(earlier: Catalog, later: Catalog, from: ClumpId, min_shared: Int) -> Bool {
+  every to: ClumpId {
+    overlap(earlier.members, later.members, from, to) < min_shared
+  }
+}
+
+pub spec fn are_best_matches(
+  earlier: Catalog,
+  later: Catalog,
+  sought: Set<ClumpId>,
+  min_shared: Int,
+  matches: Map<ClumpId, Match>,
+) -> Bool {
+  (every from, found in matches {
+    sought.has(from) and is_best_match(earlier, later, from, found.clump, found.shared, min_shared)
+  })
+    and every from in sought {
+      matches.has(from) or has_no_match(earlier, later, from, min_shared)
+    }
+}
+
 // The most shared particles win, and a tie goes to the lowest clump number.
 fn Match.beats(self, other: Match) -> Bool {
   @shared > other.shared or (@shared == other.shared and @clump < other.clump)
@@ -25,34 +65,30 @@ pub fn best_matches(
   sought: Set<ClumpId>,
   min_shared: MinShared,
 ) -> Map<ClumpId, Match> {
-  // A match has the exact count. No clump shares more, and none with a lower number shares as many.
-  claim every from, found in result {
-    sought.has(from)
-      and found.shared >= min_shared
-      and found.shared == overlap(earlier.members, later.members, from, found.clump)
+  claim are_best_matches(earlier, later, sought, min_shared, result)
+
+  best = pick_best(count_shared(earlier, later, sought), min_shared)
+
+  // These steps keep the proof quick.
+  prove every from, found in best {
+    sought.has(from) and found.shared == overlap(earlier.members, later.members, from, found.clump)
   }
 
-  claim every from, found in result {
-    every rival: ClumpId {
-      overlap(earlier.members, later.members, from, rival) < found.shared
-        or (overlap(earlier.members, later.members, from, rival) == found.shared
-          and found.clump <= rival)
-    }
-  }
-
-  // A clump is never called lost if enough of its particles are together in a later one.
-  claim every from in sought {
-    every to: ClumpId {
-      result.has(from) or overlap(earlier.members, later.members, from, to) < min_shared
-    }
-  }
-
-  claim every _, found in result { has_clump(later.clumps, found.clump) }
-
-  pick_best(count_shared(earlier, later, sought), min_shared)
+  prove every _, found in best { has_clump(later.clumps, found.clump) }
+  best
 }
 
 fn pick_best(counts: Map<(ClumpId, ClumpId), Int>, min_shared: MinShared) -> Map<ClumpId, Match> {
+  claim every from, found in result {
+    found.shared >= min_shared and counts.get((from, found.clump)) == found.shared
+  }
+
+  claim every pair, count in counts {
+    count < min_shared
+      or (result.get(pair.0) is some(found)
+        and (count < found.shared or (count == found.shared and found.clump <= pair.1)))
+  }
+
   var best = Map<ClumpId, Match>()
   for (from, to), shared in counts {
     invariant every clump, found in best {

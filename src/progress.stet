@@ -1,14 +1,21 @@
 // What a run has found so far. It hands out jobs, and records their outcomes in whatever order they
 // come.
+part proofs/progress
+
 import ./catalog { Catalog, ClumpId }
-import ./forest { Forest }
-import ./matching { Match, MinShared }
-import ./schedule { Comparison, Limits, Schedule }
+import ./descent { Inputs, Listing, has_right_descendant, is_in_reach, is_missing_before }
+import ./forest { Forest, Node, Snapshot }
+import ./matching { Match, MinShared, are_best_matches }
+import ./schedule { Comparison, Limits, Schedule, Stage, has_job_under_way, steps_left }
 
 pub data Question { comparison: Comparison, sought: Set<ClumpId>, min_shared: MinShared }
 
 // A worker sends the question back with its matches, since a proof can't follow it through a queue.
 pub type Answer { question: Question, matches: Map<ClumpId, Match> }
+  claim are_best_matches(
+    @question.comparison.earlier.value, @question.comparison.later.value, @question.sought,
+    @question.min_shared, @matches,
+  )
 
 pub fn Question.answer(self) -> Answer {
   Comparison { earlier, later, .. } = @comparison
@@ -27,13 +34,79 @@ pub type Progress {
   pub readonly schedule: Schedule,
   pub readonly trees: Forest,
   pub readonly min_shared: MinShared,
+  // Every list that has come in, including those that the schedule has dropped.
+  pub readonly listings: ProofOnly<List<Listing>>,
+}
+  claim @schedule.stages.size == @listings.size and @trees.snapshots.size == @listings.size
+  claim every at, listing in @listings {
+    is_at_stage(listing, @schedule.stages[at], @schedule.lists[at])
+  }
+  claim every at, listing in @listings { is_saved_as(listing, @trees.snapshots[at]) }
+  claim are_right_so_far(
+    Inputs {
+      listings: @listings,
+      look_ahead: @schedule.limits.look_ahead,
+      min_shared: @min_shared,
+    },
+    @schedule.stages,
+    @trees.snapshots,
+  )
+
+pub spec fn Progress.inputs(self) -> Inputs {
+  Inputs { listings: @listings, look_ahead: @schedule.limits.look_ahead, min_shared: @min_shared }
+}
+
+spec fn is_at_stage(listing: Listing, stage: Stage, held: Frozen<Catalog>?) -> Bool {
+  match listing {
+    :pending => stage is :waiting | :finding
+    :unreadable => stage is :unreadable
+    :readable(list) =>
+      stage is :searching(_) | :comparing(_) | :linked and (held is none or held == list)
+  }
+}
+
+spec fn is_saved_as(listing: Listing, snapshot: Snapshot) -> Bool {
+  match listing {
+    :pending => snapshot is :pending
+    :unreadable => snapshot is :unreadable(_)
+    :readable(list) => snapshot is :readable(nodes)
+      and nodes.size == list.clumps.size
+      and every index, node in nodes { node.clump == list.clumps[index] }
+  }
+}
+
+spec fn are_right_so_far(inputs: Inputs, stages: [Stage], snapshots: [Snapshot]) -> Bool {
+  stages.size == snapshots.size and every source, snapshot in snapshots {
+    if snapshot is :readable(nodes) {
+      every node in nodes { is_right_so_far(inputs, source, stages[source], node) }
+    }
+  }
+}
+
+// A clump that's still sought is missing from every snapshot that its search has passed.
+spec fn is_right_so_far(inputs: Inputs, source: Int, stage: Stage, node: Node) -> Bool {
+  if node.descendant is none and stage is :searching(next) | :comparing(next) {
+    is_missing_before(inputs, source, node.clump.id, next)
+  } else {
+    has_right_descendant(inputs, source, node)
+  }
 }
 
 pub fn Progress.new(snapshots: Size, limits: Limits, min_shared: MinShared) -> Progress {
-  Progress { schedule: Schedule.new(snapshots, limits), trees: Forest.new(snapshots), min_shared }
+  Progress {
+    schedule: Schedule.new(snapshots, limits),
+    trees: Forest.new(snapshots),
+    min_shared,
+    listings: proof_only(range_list(0, snapshots).map(_ => Listing.pending)),
+  }
 }
 
 pub fn Progress.next_job(edit self) -> Job? {
+  // A run never waits for an outcome unless a job is under way.
+  claim result is not none or @schedule.is_done() or has_job_under_way(@schedule.stages)
+  claim result is none or steps_left(@schedule.stages) < steps_left(old @schedule.stages)
+
+  proof schedule.is_never_stuck(@schedule)
   if @schedule.start_comparison() is some(comparison) {
     sought = @trees.lost(comparison.source)
     return :compare(Question { comparison, sought, min_shared: @min_shared })
@@ -44,20 +117,32 @@ pub fn Progress.next_job(edit self) -> Job? {
 
 pub fn Progress.record(edit self, outcome: Outcome) {
   require @is_waiting_for(outcome)
+  claim steps_left(@schedule.stages) < steps_left(old @schedule.stages)
+  claim @listings == match outcome {
+    :found(snapshot, list) => (old @listings).with_item_at(snapshot, :readable(list))
+    :unreadable(snapshot, _) => (old @listings).with_item_at(snapshot, :unreadable)
+    :compared(_) => old @listings
+  }
 
   match outcome {
     :found(snapshot, list) => {
       @trees.add_clumps(snapshot, list.clumps)
       @schedule.finish_finder(snapshot, list)
+      @listings = proof_only(@listings.with_item_at(snapshot, :readable(list)))
+      proof listing_keeps_right(old self, snapshot, @listings, @schedule.stages, @trees)
     }
     :unreadable(snapshot, reason) => {
       @trees.add_unreadable(snapshot, reason)
       @schedule.finish_finder(snapshot, none)
+      @listings = proof_only(@listings.with_item_at(snapshot, :unreadable))
+      proof listing_keeps_right(old self, snapshot, @listings, @schedule.stages, @trees)
     }
-    :compared(Answer { question, matches }) => {
-      Comparison { source, target, .. } = question.comparison
-      @trees.link(source, target, matches)
-      @schedule.finish_comparison(source, has_lost: not @trees.lost(source).is_empty())
+    :compared(answer) => {
+      Comparison { source, target, .. } = answer.question.comparison
+      @trees.link(source, target, answer.matches)
+      has_lost = not @trees.lost(source).is_empty()
+      @schedule.finish_comparison(source, has_lost)
+      proof answer_keeps_right(old self, answer, has_lost, @schedule.stages, @trees)
     }
   }
 }

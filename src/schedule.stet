@@ -27,7 +27,7 @@ pub data Comparison { source: Int, target: Int, earlier: Frozen<Catalog>, later:
 pub type Schedule {
   pub readonly limits: Limits,
   pub readonly stages: List<Stage>,
-  lists: List<Frozen<Catalog>?>,
+  pub readonly lists: List<Frozen<Catalog>?>,
 }
   claim @lists.size == @stages.size
   claim @stages.count(stage => stage is :finding) <= @limits.finders
@@ -56,7 +56,7 @@ spec fn is_short_of(stage: Stage, snapshot: Int) -> Bool {
 }
 
 // How many comparisons a search from `source` is known to make before it gets to `target`.
-spec fn tries_before(stages: [Stage], source: Int, target: Int) -> Int {
+pub spec fn tries_before(stages: [Stage], source: Int, target: Int) -> Int {
   require 0 <= source < target <= stages.size
 
   stages[source + 1..target].count(stage => stage is not :waiting | :finding | :unreadable)
@@ -180,6 +180,15 @@ pub fn Schedule.start_finder(edit self) -> Int? {
 pub fn Schedule.finish_finder(edit self, snapshot: Int, take list: Frozen<Catalog>?) {
   require @stages.get(snapshot) is some(:finding)
   claim steps_left(@stages) < steps_left(old @stages)
+  claim @limits == old @limits
+  claim has_settled(
+    (old @stages).with_item_at(
+      snapshot,
+      if list is none { :unreadable } else { :searching(snapshot + 1) },
+    ),
+    @stages,
+  )
+  claim has_only_dropped((old @lists).with_item_at(snapshot, list), @lists)
 
   @stages[snapshot] = if list is none { :unreadable } else { :searching(snapshot + 1) }
   @lists[snapshot] = list
@@ -231,6 +240,14 @@ pub fn Schedule.finish_comparison(edit self, source: Int, has_lost: Bool) {
   }
 
   claim steps_left(@stages) < steps_left(old @stages)
+  claim @limits == old @limits and has_only_dropped(old @lists, @lists)
+  claim (old @stages)[source] is :comparing(last) and {
+    goes_on = has_lost and tries_before(old @stages, source, last + 1) < @limits.look_ahead
+    has_settled(
+      (old @stages).with_item_at(source, if goes_on { :searching(last + 1) } else { :linked }),
+      @stages,
+    )
+  }
 
   :comparing(target) = @stages[source] else panic("only a running comparison can finish")
   goes_on = has_lost and readable_between(@stages, source, target + 1) < @limits.look_ahead
@@ -246,7 +263,7 @@ fn settle(edit stages: [Stage], edit lists: [Frozen<Catalog>?], look_ahead: Limi
   }
 
   claim every i in 0..stages.size { (lists[i] is not none) == could_need(stages, i, look_ahead) }
-  claim every i in 0..stages.size { is_same_or_exhausted(old stages, i, stages[i]) }
+  claim has_settled(old stages, stages) and has_only_dropped(old lists, lists)
   claim searches_are_sound(stages, look_ahead)
   claim no_search_is_exhausted(stages)
   claim steps_left(stages) <= steps_left(old stages)
@@ -260,6 +277,14 @@ fn settle(edit stages: [Stage], edit lists: [Frozen<Catalog>?], look_ahead: Limi
       lists[snapshot] = none
     }
   }
+}
+
+pub spec fn has_only_dropped(before: [Frozen<Catalog>?], after: [Frozen<Catalog>?]) -> Bool {
+  after.size == before.size and every i, list in after { list is none or list == before[i] }
+}
+
+pub spec fn has_settled(before: [Stage], after: [Stage]) -> Bool {
+  after.size == before.size and every i, stage in after { is_same_or_exhausted(before, i, stage) }
 }
 
 spec fn is_same_or_exhausted(before: [Stage], source: Int, after: Stage) -> Bool {

@@ -1,0 +1,86 @@
+// The rule for a clump's descendant, for claims to use. It's stated on the finder's lists alone, so
+// it knows nothing of jobs or of the order in which they finish.
+import ./catalog { Catalog, ClumpId }
+import ./forest { Link, Node }
+import ./matching { has_no_match, is_best_match }
+
+pub type Listing = pending | unreadable | readable(Frozen<Catalog>)
+
+pub spec data Inputs { listings: List<Listing>, look_ahead: Int, min_shared: Int }
+
+// The clump's descendant is the best match in the first readable snapshot that has one. It has none
+// only if no snapshot within the look-ahead has a match.
+pub spec fn has_right_descendant(inputs: Inputs, source: Int, node: Node) -> Bool {
+  match node.descendant {
+    some(link) => is_right_link(inputs, source, node.clump.id, link)
+    none => every target in source + 1..inputs.listings.size {
+      if is_in_reach(inputs, source, target) {
+        is_missing_from(inputs, source, node.clump.id, target)
+      }
+    }
+  }
+}
+
+pub spec fn is_right_link(inputs: Inputs, source: Int, clump: ClumpId, link: Link) -> Bool {
+  inputs.listings.get(source) is some(:readable(earlier))
+    and inputs.listings.get(link.snapshot) is some(:readable(later))
+    and is_in_reach(inputs, source, link.snapshot)
+    and is_missing_before(inputs, source, clump, link.snapshot)
+    and is_best_match(earlier.value, later.value, clump, link.clump, link.shared, inputs.min_shared)
+}
+
+// Unreadable snapshots don't count toward the look-ahead.
+pub spec fn is_in_reach(inputs: Inputs, source: Int, target: Int) -> Bool {
+  0 <= source < target <= inputs.listings.size
+    and inputs.listings[source + 1..target].count(listing => listing is :readable(_))
+      < inputs.look_ahead
+}
+
+pub spec fn is_missing_before(inputs: Inputs, source: Int, clump: ClumpId, end: Int) -> Bool {
+  every target in source + 1..end { is_missing_from(inputs, source, clump, target) }
+}
+
+// This is false of a snapshot that isn't in yet, so nothing that arrives later can undo it.
+pub spec fn is_missing_from(inputs: Inputs, source: Int, clump: ClumpId, target: Int) -> Bool {
+  inputs.listings.get(target) is some(:unreadable)
+    or (inputs.listings.get(source) is some(:readable(earlier))
+      and inputs.listings.get(target) is some(:readable(later))
+      and has_no_match(earlier.value, later.value, clump, inputs.min_shared))
+}
+
+// The lists leave no choice of descendant.
+pub proof fn allows_one_descendant(inputs: Inputs, source: Int, a: Node, b: Node) {
+  require a.clump == b.clump
+  require has_right_descendant(inputs, source, a), has_right_descendant(inputs, source, b)
+  claim a == b
+}
+
+// The only change is that the snapshot `arrived` has come in.
+pub spec fn is_arrival(before: Inputs, after: Inputs, arrived: Int) -> Bool {
+  before.listings.get(arrived) is some(:pending)
+    and after.listings.size == before.listings.size
+    and after.listings == before.listings.with_item_at(arrived, after.listings[arrived])
+    and after.look_ahead == before.look_ahead
+    and after.min_shared == before.min_shared
+}
+
+// What has been decided stays right, whatever a slower snapshot turns out to hold.
+pub proof fn arrival_undoes_nothing(
+  before: Inputs,
+  after: Inputs,
+  arrived: Int,
+  source: Int,
+  node: Node,
+) {
+  require is_arrival(before, after, arrived)
+  claim if has_right_descendant(before, source, node) { has_right_descendant(after, source, node) }
+  claim every target: Int {
+    if is_missing_from(before, source, node.clump.id, target) {
+      is_missing_from(after, source, node.clump.id, target)
+    }
+  }
+
+  prove every target in source + 1..before.listings.size {
+    if is_in_reach(after, source, target) { is_in_reach(before, source, target) }
+  }
+}
