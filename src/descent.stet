@@ -1,12 +1,33 @@
 // The rule for a clump's descendant, for claims to use. It's stated on the finder's lists alone, so
 // it knows nothing of jobs or of the order in which they finish.
 import ./catalog { Catalog, ClumpId }
-import ./forest { Link, Node }
+import ./forest { Forest, Link, Node, Snapshot }
 import ./matching { has_no_match, is_best_match }
 
 pub type Listing = pending | unreadable | readable(Frozen<Catalog>)
 
 pub spec data Inputs { listings: List<Listing>, look_ahead: Int, min_shared: Int }
+
+// The trees have exactly the clumps that were listed, and each has the right descendant.
+pub spec fn are_right_trees(inputs: Inputs, trees: Forest) -> Bool {
+  trees.snapshots.size == inputs.listings.size and every source, snapshot in trees.snapshots {
+    snapshot is not :pending
+      and is_saved_as(inputs.listings[source], snapshot)
+      and if snapshot is :readable(nodes) {
+        every node in nodes { has_right_descendant(inputs, source, node) }
+      }
+  }
+}
+
+pub spec fn is_saved_as(listing: Listing, snapshot: Snapshot) -> Bool {
+  match listing {
+    :pending => snapshot is :pending
+    :unreadable => snapshot is :unreadable(_)
+    :readable(list) => snapshot is :readable(nodes)
+      and nodes.size == list.clumps.size
+      and every index, node in nodes { node.clump == list.clumps[index] }
+  }
+}
 
 // The clump's descendant is the best match in the first readable snapshot that has one. It has none
 // only if no snapshot within the look-ahead has a match.
@@ -48,8 +69,31 @@ pub spec fn is_missing_from(inputs: Inputs, source: Int, clump: ClumpId, target:
       and has_no_match(earlier.value, later.value, clump, inputs.min_shared))
 }
 
-// The lists leave no choice of descendant.
-pub proof fn allows_one_descendant(inputs: Inputs, source: Int, a: Node, b: Node) {
+// They differ at most in the words that say why a snapshot is unreadable.
+pub spec fn are_same_trees(a: Forest, b: Forest) -> Bool {
+  a.snapshots.size == b.snapshots.size and every at, snapshot in a.snapshots {
+    snapshot == b.snapshots[at]
+      or (snapshot is :unreadable(_) and b.snapshots[at] is :unreadable(_))
+  }
+}
+
+// The lists leave no choice of trees.
+pub proof fn allows_one_forest(inputs: Inputs, a: Forest, b: Forest) {
+  require are_right_trees(inputs, a), are_right_trees(inputs, b)
+  claim are_same_trees(a, b)
+
+  prove every source, snapshot in a.snapshots {
+    if snapshot is :readable(_) { snapshot == b.snapshots[source] }
+  } by {
+    if snapshot is :readable(nodes) and b.snapshots[source] is :readable(others) {
+      prove every index, node in nodes { node == others[index] } by {
+        allows_one_descendant(inputs, source, node, others[index])
+      }
+    }
+  }
+}
+
+proof fn allows_one_descendant(inputs: Inputs, source: Int, a: Node, b: Node) {
   require a.clump == b.clump
   require has_right_descendant(inputs, source, a), has_right_descendant(inputs, source, b)
   claim a == b

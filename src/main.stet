@@ -1,9 +1,11 @@
 // galaxy-trees --finder PROGRAM --out FOLDER SNAPSHOT...
 import cli
 import error
+import exec
 import io
 import sockets
 import tasks
+import ./descent
 import ./finder { Finder }
 import ./matching { MinShared }
 import ./pipeline { Pipeline }
@@ -42,6 +44,25 @@ type Timeout = Duration where it > 0s, "has to be above 0"
 const exit_some_unreadable: u8 = 3
 
 fn build_trees(options: Options) -> u8 {
+  // Only the trees of a whole run are written, and they're right for the options that were given.
+  claim before report.write(written, names, _) {
+    any Pipeline.run(_) returned progress {
+      descent.are_right_trees(progress.inputs(), written)
+        and progress.schedule.limits.look_ahead == options.look_ahead
+        and progress.min_shared == options.min_shared
+        and names == options.snapshots
+    }
+  }
+
+  claim before Pipeline.run(pipeline) {
+    pipeline.snapshots == options.snapshots
+      and pipeline.limits.finders == options.on_disk
+      and pipeline.limits.comparisons == options.comparisons
+  }
+
+  // The output is only ever replaced whole.
+  claim never uses files except [io.make_folders, io.lock, io.remove_tree, io.save_with, exec.run]
+
   Options { snapshots, on_disk, comparisons, look_ahead, min_shared, .. } = options
   out = options.out.path()
   io.make_folders(out)
@@ -63,7 +84,7 @@ fn build_trees(options: Options) -> u8 {
     },
     limits: Limits { finders: on_disk, comparisons, look_ahead },
     min_shared,
-  }.run()
+  }.run().trees
 
   io.remove_tree(scratch)
 

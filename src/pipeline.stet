@@ -6,14 +6,15 @@ import io
 import queue
 import tasks
 import ./finder { Finder, Unreadable }
-import ./forest { Forest }
 import ./matching { MinShared }
 import ./progress { Job, Outcome, Progress }
 import ./schedule { Limits }
 
 pub data Pipeline { snapshots: List<Text>, finder: Finder, limits: Limits, min_shared: MinShared }
 
-pub fn Pipeline.run(self) -> Forest {
+pub fn Pipeline.run(self) -> Progress {
+  claim if succeeds { result.schedule.is_done() and @is_followed_by(result) }
+
   // A snapshot has one job at a time. With a worker for each job that may run, no queue fills up.
   count = @snapshots.size
   workers = min(@limits.finders, count) + min(@limits.comparisons, count)
@@ -45,7 +46,13 @@ pub fn Pipeline.run(self) -> Forest {
 
   // The loops above end early if they're canceled.
   if not progress.schedule.is_done() { fail error.other("interrupted") }
-  progress.trees
+  progress
+}
+
+pub spec fn Pipeline.is_followed_by(self, progress: Progress) -> Bool {
+  progress.listings.size == @snapshots.size
+    and progress.schedule.limits == @limits
+    and progress.min_shared == @min_shared
 }
 
 fn Pipeline.perform(self, job: Job) -> Outcome {
@@ -57,6 +64,16 @@ fn Pipeline.perform(self, job: Job) -> Outcome {
 }
 
 fn Pipeline.find(self, snapshot: Int) -> Outcome {
+  // A snapshot's outcome is what the finder gave for its own name.
+  claim before Finder.list_clumps(_, _, name) { name == @snapshots[snapshot] }
+  claim if succeeds {
+    match result {
+      :found(number, list) => number == snapshot and Finder.list_clumps returned list
+      :unreadable(number, _) => number == snapshot and Finder.list_clumps failed Unreadable(_)
+      :compared(_) => false
+    }
+  }
+
   name = @snapshots[snapshot]
   list = @finder.list_clumps(snapshot, name) catch Unreadable(e) {
     io.print_error("{name}: unreadable: {e.reason}")

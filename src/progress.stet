@@ -3,7 +3,9 @@
 part proofs/progress
 
 import ./catalog { Catalog, ClumpId }
-import ./descent { Inputs, Listing, has_right_descendant, is_in_reach, is_missing_before }
+import ./descent {
+  Inputs, Listing, has_right_descendant, is_in_reach, is_missing_before, is_saved_as,
+}
 import ./forest { Forest, Node, Snapshot }
 import ./matching { Match, MinShared, are_best_matches }
 import ./schedule { Comparison, Limits, Schedule, Stage, has_job_under_way, steps_left }
@@ -65,16 +67,6 @@ spec fn is_at_stage(listing: Listing, stage: Stage, held: Frozen<Catalog>?) -> B
   }
 }
 
-spec fn is_saved_as(listing: Listing, snapshot: Snapshot) -> Bool {
-  match listing {
-    :pending => snapshot is :pending
-    :unreadable => snapshot is :unreadable(_)
-    :readable(list) => snapshot is :readable(nodes)
-      and nodes.size == list.clumps.size
-      and every index, node in nodes { node.clump == list.clumps[index] }
-  }
-}
-
 spec fn are_right_so_far(inputs: Inputs, stages: [Stage], snapshots: [Snapshot]) -> Bool {
   stages.size == snapshots.size and every source, snapshot in snapshots {
     if snapshot is :readable(nodes) {
@@ -99,6 +91,22 @@ pub fn Progress.new(snapshots: Size, limits: Limits, min_shared: MinShared) -> P
     min_shared,
     listings: proof_only(range_list(0, snapshots).map(_ => Listing.pending)),
   }
+}
+
+// Two finished runs that got the same lists have the same clumps and links, whatever the order of
+// their jobs, and however many ran at once.
+pub proof fn order_makes_no_difference(a: Progress, b: Progress) {
+  require a.schedule.is_done(), b.schedule.is_done(), a.inputs() == b.inputs()
+  claim descent.are_same_trees(a.trees, b.trees)
+
+  ends_with_right_trees(a)
+  ends_with_right_trees(b)
+  descent.allows_one_forest(a.inputs(), a.trees, b.trees)
+}
+
+pub proof fn ends_with_right_trees(progress: Progress) {
+  require progress.schedule.is_done()
+  claim descent.are_right_trees(progress.inputs(), progress.trees)
 }
 
 pub fn Progress.next_job(edit self) -> Job? {
