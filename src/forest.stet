@@ -10,6 +10,28 @@ pub type Snapshot = pending | unreadable(reason: Text) | readable(nodes: List<No
 pub data Place { snapshot: Int, index: Int }
 
 pub type Forest { pub readonly snapshots: List<Snapshot> }
+  // A clump's number names just one clump of its snapshot.
+  claim every snapshot in @snapshots {
+    if snapshot is :readable(nodes) {
+      every j in 0..nodes.size {
+        every i in 0..j { nodes[i].clump.id < nodes[j].clump.id }
+      }
+    }
+  }
+  // Every link leads to a clump of a later snapshot.
+  claim every source, snapshot in @snapshots {
+    if snapshot is :readable(nodes) {
+      every node in nodes {
+        if node.descendant is some(link) {
+          source < link.snapshot and has_node(@snapshots, link.snapshot, link.clump)
+        }
+      }
+    }
+  }
+
+spec fn has_node(snapshots: [Snapshot], snapshot: Int, id: ClumpId) -> Bool {
+  snapshots.get(snapshot) is some(:readable(nodes)) and any node in nodes { node.clump.id == id }
+}
 
 pub spec fn changes_only(before: Forest, after: Forest, snapshot: Int) -> Bool {
   after.snapshots.size == before.snapshots.size
@@ -22,6 +44,7 @@ pub fn Forest.new(snapshots: Size) -> Forest {
 
 pub fn Forest.add_clumps(edit self, snapshot: Int, clumps: [Clump]) {
   require @snapshots[snapshot] is :pending
+  proved require every i in 1..clumps.size { clumps[i - 1].id < clumps[i].id }
   claim changes_only(old self, self, snapshot)
   claim @snapshots[snapshot] is :readable(nodes)
     and nodes.size == clumps.size
@@ -55,6 +78,7 @@ pub fn Forest.lost(self, snapshot: Int) -> Set<ClumpId> {
 // Gives each matched clump of `source` its descendant in `target`, unless it already has one.
 pub fn Forest.link(edit self, source: Int, target: Int, matches: Map<ClumpId, Match>) {
   require 0 <= source < target < @snapshots.size
+  proved require every _, best in matches { has_node(@snapshots, target, best.clump) }
 
   claim changes_only(old self, self, source)
   claim (old @snapshots)[source] is :readable(before)

@@ -30,6 +30,8 @@ pub fn Pipeline.run(self) -> Progress {
             }
 
             :ok(outcome) = queue.pop(outcomes) else return
+
+            // allow(slow-guard): checking an answer takes one pass over its snapshot's clumps.
             progress.record(outcome)
           }
 
