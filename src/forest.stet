@@ -1,4 +1,6 @@
 // Every clump with the link to its descendant, and the trees that those links form.
+part proofs/forest
+
 import ./catalog { Clump, ClumpId }
 import ./matching { Match }
 
@@ -141,28 +143,127 @@ pub fn Forest.gap(self, source: Int, target: Int) -> Gap {
   }
 }
 
-// Calls `visit` with each clump's tree number and place. Trees come in order of their last clumps,
-// latest snapshot first. A tree is walked depth first, so it begins with its main branch.
-pub fn Forest.walk<E>(self, visit: fn(Int, Place) fails E) {
-  progenitors = @progenitors_by_snapshot()
-  for tree, root in @roots() {
-    var stack: List<Place> = [root]
-    while stack.pop() is some(place) {
-      visit(tree, place)
-
-      id = @nodes(place.snapshot)[place.index].clump.id
-      arrivals = progenitors[place.snapshot]
-      start = arrivals.partition_point(arrival => arrival.descendant < id)
-      end = arrivals.partition_point(arrival => arrival.descendant <= id)
-      for arrival in reverse arrivals[start..end] { stack.push(arrival.place) }
-    }
+spec fn Forest.node_at(self, place: Place) -> Node? {
+  if @snapshots.get(place.snapshot) is some(:readable(nodes)) {
+    nodes.get(place.index)
+  } else {
+    none
   }
 }
 
+spec fn Forest.is_root(self, place: Place) -> Bool {
+  @node_at(place) is some(node) and node.descendant is none
+}
+
+spec fn Forest.descendant_of(self, place: Place) -> Place? {
+  claim if result is some(later) {
+    place.snapshot < later.snapshot and @node_at(later) is not none
+  }
+
+  claim (result is not none) == (@node_at(place)?.descendant is not none)
+
+  link = try @node_at(place)?.descendant
+  some(:readable(nodes)) = @snapshots.get(link.snapshot) else return none
+  Place {
+    snapshot: link.snapshot,
+    index: try nodes.find_where(node => node.clump.id == link.clump),
+  }
+}
+
+// Where a clump's line of descendants ends. It's none if there's no clump at that place.
+spec fn Forest.root_of(self, place: Place) -> Place? {
+  claim (result is not none) == (@node_at(place) is not none)
+  claim if result is some(root) { @is_root(root) }
+  decreases max(@snapshots.size - place.snapshot, 0)
+
+  if @descendant_of(place) is some(later) { return @root_of(later) }
+  if @is_root(place) { place } else { none }
+}
+
+// Lists each tree's clumps. Trees come in order of their last clumps, latest snapshot first.
+pub fn Forest.places_by_tree(self) -> List<List<Place>> {
+  // Every clump is in exactly one tree, once, and the trees hold nothing else.
+  claim every place: Place {
+    result.sum(tree => tree.count_of(place)) == Int(@node_at(place) is not none)
+  }
+
+  // A tree begins with a clump that has no descendant, and holds just the clumps that lead to it.
+  claim every tree in result {
+    tree.first() is some(root)
+      and @is_root(root)
+      and every place: Place { tree.has(place) == (@root_of(place) == root) }
+  }
+
+  progenitors = @progenitors_by_snapshot()
+  roots = @roots()
+  var trees = List<List<Place>>()
+  for done, root in roots {
+    invariant every place: Place {
+      trees.sum(tree => tree.count_of(place))
+        == if @root_of(place) is some(last) { roots[..done].count_of(last) } else { 0 }
+    }
+
+    invariant every tree in trees {
+      tree.first() is some(first)
+        and @is_root(first)
+        and every place: Place { tree.has(place) == (@root_of(place) == first) }
+    }
+
+    prove roots.count_of(root) > 0
+    trees.push(@tree_of(root, progenitors))
+  }
+
+  trees
+}
+
+// A tree is walked depth first, so it begins with its main branch.
+fn Forest.tree_of(self, root: Place, progenitors: [List<Progenitor>]) -> List<Place> {
+  proved require @is_root(root), @are_progenitors(progenitors)
+  claim result.first() == root
+  claim every place: Place { result.count_of(place) == Int(@root_of(place) == root) }
+
+  var tree = List<Place>(), stack: List<Place> = [root]
+  while stack.pop() is some(place) {
+    invariant (tree + stack).first() == root and (not tree.is_empty() or stack.size == 1)
+    invariant every place: Place {
+      tree.count_of(place) + stack.count_of(place) == @times_reached(place, root, tree)
+    }
+
+    prove @node_at(place) is not none
+    tree.push(place)
+    arrivals = @progenitors_of(place, progenitors)
+    spec rest = stack
+    for at, arrival in reverse arrivals {
+      invariant every other: Place {
+        stack.count_of(other)
+          == rest.count_of(other) + arrivals[at..].count(each => each.place == other)
+      }
+
+      stack.push(arrival.place)
+    }
+  }
+
+  prove every place: Place { tree.count_of(place) == Int(@root_of(place) == root) } by {
+    walk_is_whole(self, root, tree, place)
+  }
+
+  tree
+}
+
 fn Forest.roots(self) -> List<Place> {
+  claim every place: Place { result.count_of(place) == Int(@is_root(place)) }
+
   var roots = List<Place>()
   for snapshot in reverse 0..@snapshots.size {
+    invariant every place: Place {
+      roots.count_of(place) == Int(@is_root(place) and place.snapshot >= snapshot)
+    }
+
     for index, node in @nodes(snapshot) {
+      invariant every place: Place {
+        roots.count_of(place) == Int(@is_root(place) and is_passed(place, snapshot, index))
+      }
+
       if node.descendant is none { roots.push(Place { snapshot, index }) }
     }
   }
@@ -175,9 +276,21 @@ data Progenitor { descendant: ClumpId, shared: Int, place: Place }
 // Lists the links into each snapshot, by descendant and then with the most shared particles first.
 // Ties go to the later progenitor, and then to the lower clump number.
 fn Forest.progenitors_by_snapshot(self) -> List<List<Progenitor>> {
+  claim @are_progenitors(result)
+
   var progenitors = List.filled(@snapshots.size, List<Progenitor>())
   for snapshot in reverse 0..@snapshots.size {
+    invariant progenitors.size == @snapshots.size
+    invariant every target, arrivals in progenitors {
+      @are_links_into(target, arrivals, snapshot - 1, 0)
+    }
+
     for index, node in @nodes(snapshot) {
+      invariant progenitors.size == @snapshots.size
+      invariant every target, arrivals in progenitors {
+        @are_links_into(target, arrivals, snapshot, index)
+      }
+
       link = node.descendant else continue
       place = Place { snapshot, index }
       progenitors[link.snapshot].push(Progenitor {
@@ -188,6 +301,37 @@ fn Forest.progenitors_by_snapshot(self) -> List<List<Progenitor>> {
     }
   }
 
-  for edit arrivals in progenitors { arrivals.sort_by(each => (each.descendant, -each.shared)) }
+  for done, edit arrivals in progenitors {
+    invariant every target, each in progenitors { @are_links_into(target, each, -1, 0) }
+    invariant every target in 0..done { are_by_descendant(progenitors[target]) }
+
+    arrivals.sort_by(each => (each.descendant, -each.shared))
+  }
+
   progenitors
+}
+
+fn Forest.progenitors_of(self, place: Place, progenitors: [List<Progenitor>]) -> [Progenitor] {
+  proved require @node_at(place) is not none, @are_progenitors(progenitors)
+  claim every other: Place {
+    result.count(arrival => arrival.place == other) == Int(@descendant_of(other) == place)
+  }
+
+  id = @nodes(place.snapshot)[place.index].clump.id
+  arrivals = progenitors[place.snapshot]
+  start = arrivals.partition_point(arrival => arrival.descendant < id)
+  end = arrivals.partition_point(arrival => arrival.descendant <= id)
+  prove every at, arrival in arrivals { (start <= at < end) == (arrival.descendant == id) }
+  prove every at, arrival in arrivals {
+    (start <= at < end) == (@descendant_of(arrival.place) == place)
+  }
+
+  prove every other: Place {
+    arrivals[start..end].count(arrival => arrival.place == other)
+      == Int(@descendant_of(other) == place)
+  } by {
+    count_in_run(arrivals, start, end, other, @descendant_of(other) == place)
+  }
+
+  arrivals[start..end]
 }

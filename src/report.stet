@@ -19,7 +19,9 @@ pub fn write<E>(trees: Forest, names: [Text], add: fn([u8]) fails E) {
     add("# snapshot {number} ({printf.replace_control_chars(names[number])}): {status}\n")
   }
 
-  trees.walk((tree, place) => add(row(trees, tree, place)))
+  for tree, places in trees.places_by_tree() {
+    for place in places { add(row(trees, tree, place)) }
+  }
 }
 
 fn row(trees: Forest, tree: Int, place: Place) -> Text {
