@@ -21,5 +21,5 @@
 - The run fails, and leaves any earlier trees.txt, if a program can't be started, a copy can't be removed or no snapshot is readable.
 - A second run with the same `--out` is refused while the first is going.
 - A fetched copy has the last part of its snapshot's name, and anything that the finder writes beside it is removed with it.
-- A snapshot's name can't begin with - or +, which a program could take for an option. Snapshots are numbered from 0.
+- A snapshot's name can't begin with - or +, which a program could take for an option. Nor can it go through a folder named .galaxy-trees.scratch, which a run would empty. Snapshots are numbered from 0.
 - Trees are in order of their last clumps: latest snapshot first, and then lowest clump number. Progenitors that share equally many particles are in that order too.

@@ -36,7 +36,9 @@ Options is cli.Cli {
 type Snapshots = List<SnapshotName> where it.size > 0
 
 type SnapshotName = Text
-  where it.get(0) is some(first) and first is not '-' | '+', "can't be empty, or begin with - or +"
+  where it.get(0) is some(first) and first is not '-' | '+', "can't be empty, or begin with - or +",
+    not it.split('/').has(".galaxy-trees.scratch"),
+    "can't be in a scratch folder, which a run empties"
 
 type Timeout = Duration where it > 0s, "has to be above 0"
 

@@ -198,6 +198,16 @@ test "copies that a killed run left are removed before any more are fetched" {
   })
 }
 
+test "a snapshot in the scratch folder is refused, and not removed" {
+  with_tool(() => {
+    rescued = "out/.galaxy-trees.scratch/7/h"
+    write_file(rescued, "particles")
+    result = build("a {rescued}")
+    expect result.exit_code == 2 and result.stderr.contains("can't be in a scratch folder")
+    expect read_file(rescued) == "particles"
+  })
+}
+
 test "a copy that can't be removed ends the run before another is fetched" {
   finder_code = each(0, 1)
   with_tool(() => {

@@ -50,6 +50,13 @@ cmp in-place/trees.txt out/trees.txt
 [ ! -e out/.galaxy-trees.scratch ]
 diff -r archive originals
 
+# Removing a fetched link leaves the folder that it points to.
+printf '#!/bin/sh\nln -s "$PWD/$1" "$2"\n' > linking-fetcher
+printf '#!/bin/sh\ncat "$1/10"\n' > folder-finder
+chmod +x linking-fetcher folder-finder
+expect_exit 0 --finder ./folder-finder --fetch ./linking-fetcher --out linked archive
+diff -r archive originals
+
 # SIGTERM stops the finder, removes its copy and leaves the old trees.
 cat > stuck-finder <<'END'
 #!/bin/sh
