@@ -37,8 +37,6 @@ type ClumpLine { number: Int, id: ClumpId, particles: [u8] }
 pub fn parse(listing: [u8]) -> Catalog {
   var sizes = Map<ClumpId, Int>(), members = List<Member>()
   for line in clump_lines(listing) {
-    invariant every member in members { sizes.has(member.clump) }
-
     number = line.number
     if sizes.has(line.id) { fail BadLine { number, problem: :repeated_clump } }
 

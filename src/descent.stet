@@ -123,8 +123,4 @@ pub proof fn arrival_undoes_nothing(
       is_missing_from(after, source, node.clump.id, target)
     }
   }
-
-  prove every target in source + 1..before.listings.size {
-    if is_in_reach(after, source, target) { is_in_reach(before, source, target) }
-  }
 }

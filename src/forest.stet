@@ -91,7 +91,6 @@ pub fn Forest.link(edit self, source: Int, target: Int, matches: Map<ClumpId, Ma
   :readable(nodes) = edit @snapshots[source] else panic("only a readable snapshot is compared")
   spec before = nodes
   for done, edit node in nodes {
-    invariant every i in 0..done { is_linked_as_matched(before[i], nodes[i], target, matches) }
     invariant every i in done..nodes.size { nodes[i] == before[i] }
 
     if node.descendant is none and matches.get(node.clump.id) is some(best) {
@@ -203,13 +202,6 @@ pub fn Forest.places_by_tree(self) -> List<List<Place>> {
         == if @root_of(place) is some(last) { roots[..done].count_of(last) } else { 0 }
     }
 
-    invariant every tree in trees {
-      tree.first() is some(first)
-        and @is_root(first)
-        and every place: Place { tree.has(place) == (@root_of(place) == first) }
-    }
-
-    prove roots.count_of(root) > 0
     trees.push(@tree_of(root, progenitors))
   }
 
@@ -255,10 +247,6 @@ fn Forest.roots(self) -> List<Place> {
 
   var roots = List<Place>()
   for snapshot in reverse 0..@snapshots.size {
-    invariant every place: Place {
-      roots.count_of(place) == Int(@is_root(place) and place.snapshot >= snapshot)
-    }
-
     for index, node in @nodes(snapshot) {
       invariant every place: Place {
         roots.count_of(place) == Int(@is_root(place) and is_passed(place, snapshot, index))
@@ -321,16 +309,12 @@ fn Forest.progenitors_of(self, place: Place, progenitors: [List<Progenitor>]) ->
   arrivals = progenitors[place.snapshot]
   start = arrivals.partition_point(arrival => arrival.descendant < id)
   end = arrivals.partition_point(arrival => arrival.descendant <= id)
-  prove every at, arrival in arrivals { (start <= at < end) == (arrival.descendant == id) }
-  prove every at, arrival in arrivals {
-    (start <= at < end) == (@descendant_of(arrival.place) == place)
-  }
 
+  // The links are in order of descendant, so this run has all of the clump's and no others.
+  prove every at, arrival in arrivals { (start <= at < end) == (arrival.descendant == id) }
   prove every other: Place {
     arrivals[start..end].count(arrival => arrival.place == other)
       == Int(@descendant_of(other) == place)
-  } by {
-    count_in_run(arrivals, start, end, other, @descendant_of(other) == place)
   }
 
   arrivals[start..end]

@@ -69,12 +69,11 @@ pub fn best_matches(
 
   best = pick_best(count_shared(earlier, later, sought), min_shared)
 
-  // These steps keep the proof quick.
+  // This step keeps the proof quick.
   prove every from, found in best {
     sought.has(from) and found.shared == overlap(earlier.members, later.members, from, found.clump)
   }
 
-  prove every _, found in best { has_clump(later.clumps, found.clump) }
   best
 }
 
@@ -91,17 +90,6 @@ fn pick_best(counts: Map<(ClumpId, ClumpId), Int>, min_shared: MinShared) -> Map
 
   var best = Map<ClumpId, Match>()
   for (from, to), shared in counts {
-    invariant every clump, found in best {
-      found.shared >= min_shared and counts.get((clump, found.clump)) == found.shared
-    }
-
-    invariant every pair, count in counts {
-      _rest.has(pair)
-        or count < min_shared
-        or (best.get(pair.0) is some(found)
-          and not Match { clump: pair.1, shared: count }.beats(found))
-    }
-
     candidate = Match { clump: to, shared }
     if shared < min_shared { continue }
     if best.get(from) is some(leader) and leader.beats(candidate) { continue }

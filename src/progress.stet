@@ -99,6 +99,7 @@ pub proof fn order_makes_no_difference(a: Progress, b: Progress) {
   require a.schedule.is_done(), b.schedule.is_done(), a.inputs() == b.inputs()
   claim descent.are_same_trees(a.trees, b.trees)
 
+  // Each run has the right trees, and only one forest is right.
   ends_with_right_trees(a)
   ends_with_right_trees(b)
   descent.allows_one_forest(a.inputs(), a.trees, b.trees)

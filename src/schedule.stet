@@ -143,6 +143,7 @@ pub proof fn is_never_stuck(schedule: Schedule) {
     or has_ready_comparison(schedule.stages)
     or schedule.stages.has(:waiting)
 
+  // A search has a next snapshot, which is either still to come or ready to be compared.
   stages = schedule.stages
   if stages.find_where(stage => stage is :searching(_)) is some(source)
       and stages[source] is :searching(next)

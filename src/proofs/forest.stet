@@ -56,14 +56,3 @@ proof fn walk_is_whole(trees: Forest, root: Place, visited: [Place], place: Plac
 
   if trees.descendant_of(place) is some(later) { walk_is_whole(trees, root, visited, later) }
 }
-
-// A place's entries are all inside the run from `start` to `end`, or all outside it.
-proof fn count_in_run(arrivals: [Progenitor], start: Int, end: Int, place: Place, is_inside: Bool) {
-  require 0 <= start <= end <= arrivals.size
-  require every at, arrival in arrivals {
-    if arrival.place == place { (start <= at < end) == is_inside }
-  }
-
-  claim arrivals[start..end].count(arrival => arrival.place == place)
-    == if is_inside { arrivals.count(arrival => arrival.place == place) } else { 0 }
-}

@@ -41,6 +41,7 @@ proof fn listing_keeps_right(
     }
   }
 
+  // An unreadable snapshot may have been the last that an earlier search was waiting for.
   settling_keeps_right(inputs, unsettled, stages, trees.snapshots)
 }
 
@@ -134,12 +135,7 @@ proof fn answer_keeps_right(
 
   claim are_right_so_far(inputs, stages, trees.snapshots)
 
-  reach_is_counted_alike(before, source, target)
   reach_is_counted_alike(before, source, target + 1)
-  prove is_asked_of(inputs, answer.question)
-  prove if not is_in_reach(inputs, source, target + 1) {
-    every later in target + 1..stages.size { not is_in_reach(inputs, source, later) }
-  }
 
   if before.trees.snapshots[source] is :readable(was)
       and trees.snapshots[source] is :readable(now) {
