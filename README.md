@@ -14,7 +14,7 @@ Name the snapshots earliest first. A shell puts snap_10 before snap_2, so check 
 |-|-|
 | `--finder PROGRAM` | Is run as `PROGRAM SNAPSHOT`, and prints a line such as `7: 101 102 103` for each clump: its number, and its particles' numbers, all from 0 to 2^64 - 1. Blank lines and lines that begin with `#` are ignored. A finder with other arguments or output needs a script around it. |
 | `--fetch PROGRAM` | Is run first, as `PROGRAM SNAPSHOT DESTINATION`, to copy or unpack a snapshot from wherever it's kept. The finder is given that copy, which is removed when the finder ends. Without this option, snapshots are read where they are. |
-| `--out FOLDER` | Gets trees.txt. The copies go in its .galaxy-trees.scratch, which each run empties. |
+| `--out FOLDER` | Gets trees.txt. The copies go in its .galaxy-trees.scratch, which each run empties, so keep nothing there. |
 | `--on-disk 3` | How many snapshots may be with the fetcher or the finder at once. |
 | `--comparisons 2` | How many comparisons may run at once, on other cores. |
 | `--look-ahead 3` | How many readable snapshots to search for a descendant. Unreadable ones don't count, so any run of them is bridged. |
@@ -48,16 +48,29 @@ There's a row for each clump. A tree begins with its last clump, which has -1 fo
 On four cores, 300 snapshots with 2 million clumped particles each, and 3.4 million clumps in all, took 20 s and 580 MB with `cat` as the finder.
 
 ## What's proved, and what's tested
-Proved:
-- A comparison of two lists counts shared particles exactly, picks the clump that shares the most, breaks a tie by the lowest number, and misses no match. A descendant is never replaced.
-- The schedule holds a particle list exactly while an unfinished comparison could need it, so no comparison finds a list gone.
-- A search never passes a snapshot that's merely slow, or goes beyond the look-ahead. A comparison that leaves clumps lost only ends their search if the look-ahead or the readable snapshots have run out.
-- The schedule never has more than `--on-disk` snapshots or `--comparisons` comparisons under way. A fetched snapshot only counts as read or unreadable once its copy has been removed.
+Proved, of the lists that a run has read:
+- A clump's descendant is in the first readable snapshot within the look-ahead that has a match. It's the clump there that shares the most particles, by exact count, and the lowest number wins a tie. A clump has no descendant only if none of those snapshots has a match. src/descent.stet states this rule.
+- Two finished runs with the same lists, `--look-ahead` and `--min-shared` have the same clumps and links, whichever jobs finished first and however many ran at once. Under `--timeout`, a busy machine can still change which snapshots are readable.
+- Every listed clump is in exactly one tree, once. A tree begins with a clump that has no descendant, and holds just the clumps whose links lead there.
 - The kind of gap that's worked out for a link names each reason that applies, and is none only between neighbors.
 
-Checked at run time: a list's particles are in order before it's compared, and the command itself can write only trees.txt, its lock file and its scratch folder. Your finder and fetcher have your own rights.
+Proved, of the way that it runs:
+- A snapshot only counts as readable if each program that was run on it exited with 0 and left nothing that had to be killed. A fetched one only counts as read or unreadable once its copy has been removed.
+- The schedule holds a particle list exactly while an unfinished comparison could need it, so no comparison finds a list gone.
+- The schedule never has more than `--on-disk` snapshots or `--comparisons` comparisons under way. When it's asked for a job, it starts any that's ready and has room, except that finders give way to a ready comparison.
+- Until the schedule is done, it has a job to start or one to wait for, and it can only start so many.
+- Rows are only written once every snapshot is in and every search is over.
+
+These proofs begin with a list that has been parsed, and end with each tree's clumps in memory. They don't follow a job through the workers' queues, and don't rule out a panic or a lack of memory.
+
+Checked at run time:
+- A list's clumps and particles are in order before it's compared.
+- Each result that a worker returns is for a job that's under way. A comparison's is for the right two lists, lost clumps and `--min-shared`.
+- The command itself can write only trees.txt, its lock file and its scratch folder. Your finder and fetcher have your own rights.
 
 Only tested:
-- The trees as a whole don't depend on which job finishes first, and every run comes to an end. Whole runs with random delays are compared with a plain model.
-- Reading the finder's output, handing jobs to workers, and writing each clump once with its tree and its mark.
+- Reading the finder's output, which includes each clump's count of particles.
+- The text of trees.txt, and the order of its trees and branches. Runs with random delays, and with jobs that finish in random orders, are compared row by row with a plain model.
+- The workers do every job that they're handed, so a run ends if your programs do.
+- The options' defaults, the exit codes, and that your snapshots are left as they were.
 - After a signal, a crash, a power cut or a failing disk, trees.txt is the old file or a whole new one.
