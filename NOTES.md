@@ -5,6 +5,7 @@
 - **Is one shared particle enough for a link?** The spec gives no threshold, so by default it is.
 - **Should a failed fetch or finder be tried again?** It isn't. The command can't tell a damaged snapshot from a program that ran out of disk or memory, so both are bridged, with the reason in the output and exit code 3.
 - **Should a stopped run resume?** It starts over, since particle lists are only kept in memory.
+- **Should a snapshot that's really one of the command's own files be refused?** Only a name that spells out a scratch folder is. The command can't look at the snapshots itself, so it would still remove one that's in its scratch folder under another name, or replace one that is its trees.txt.
 
 ## Rules that must always hold
 1. A clump has at most one descendant: the clump that shares the most particles with it, by exact count, in the first snapshot that has a match. A tie goes to the lowest clump number.
