@@ -1,5 +1,6 @@
 // These tests run the real main on a simulated machine, with a scripted finder.
 import exec { Script }
+import file_details
 import sim
 import server/scenarios {
   CommandResult, main_host, read_file, run_command, start_command, wait, write_file,
@@ -205,6 +206,26 @@ test "a snapshot in the scratch folder is refused, and not removed" {
     result = build("a {rescued}")
     expect result.exit_code == 2 and result.stderr.contains("can't be in a scratch folder")
     expect read_file(rescued) == "particles"
+  })
+}
+
+test "a link to a snapshot in the scratch folder is refused too" {
+  with_tool(() => {
+    rescued = "out/.galaxy-trees.scratch/7/h"
+    write_file(rescued, "particles")
+    file_details.make_symlink("out/.galaxy-trees.scratch/7/h", "h")
+    lists("h", "1: 1")
+    result = build("h")
+    expect read_file(rescued) == "particles"
+    expect result.exit_code == 2 and result.stderr.contains("h is among the files that a run")
+  })
+}
+
+test "a snapshot that's the output's trees.txt is refused, and not replaced" {
+  with_tool(() => {
+    lists("out/trees.txt", "1: 1")
+    result = build("out/trees.txt")
+    expect saved() == "old trees" and result.exit_code == 2
   })
 }
 
