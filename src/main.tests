@@ -2,8 +2,9 @@
 import exec { Script }
 import file_details
 import sim
+import system
 import server/scenarios {
-  CommandResult, main_host, read_file, run_command, start_command, wait, write_file,
+  CommandResult, main_host, read_file, remove_file, run_command, start_command, wait, write_file,
 }
 import ./model { Few, Sky, Universe }
 
@@ -226,6 +227,55 @@ test "a snapshot that's the output's trees.txt is refused, and not replaced" {
     lists("out/trees.txt", "1: 1")
     result = build("out/trees.txt")
     expect saved() == "old trees" and result.exit_code == 2
+  })
+}
+
+// Returns a name that leads to the file, and makes any link that it needs.
+fn name_for(folder: Str, file: Str) -> Text {
+  match each(0..5) {
+    0 => "{folder}/{file}"
+    1 => "/here/{folder}/{file}"
+    2 => "out/../{folder}/./{file}"
+    3 => {
+      file_details.make_symlink(system.any_path("{folder}/{file}"), "file-link")
+      "file-link"
+    }
+    else => {
+      file_details.make_symlink(system.any_path(folder), "folder-link")
+      "folder-link/{file}"
+    }
+  }
+}
+
+test "wherever a snapshot is and however it's named, it's kept, and only refused if it has to be" {
+  (folder, file, exit_code) = each(
+    ("out/.galaxy-trees.scratch", "h", 2),
+    ("out/.galaxy-trees.scratch/1", "h", 2),
+    ("out", "trees.txt", 2),
+    ("out", "trees.txt.1", 0),
+    ("out/.galaxy-trees.scratch-1", "h", 0),
+    ("archive", "trees.txt", 0),
+  )
+  options = each("--out out", "--out out-link --fetch get")
+  with_tool(() => {
+    write_file("out/.galaxy-trees.scratch/0/a", "a killed run's copy")
+    write_file("{folder}/{file}", "particles")
+    file_details.make_symlink("out", "out-link")
+    Exec.register("get", Script {})
+    Exec.register("fof", Script {})
+    result = run_command("--finder fof {options} a {name_for(folder, file)} b")
+    expect read_file("{folder}/{file}") == "particles" and result.exit_code == exit_code
+  })
+}
+
+test "a snapshot is kept if trees.txt is a link to it" {
+  with_tool(() => {
+    write_file("archive/h", "particles")
+    remove_file("out/trees.txt")
+    file_details.make_symlink("../archive/h", "out/trees.txt")
+    Exec.register("fof", Script {})
+    result = build(name_for("archive", "h"))
+    expect read_file("archive/h") == "particles" and result.exit_code == 2
   })
 }
 
