@@ -5,7 +5,6 @@
 - **Is one shared particle enough for a link?** The spec gives no threshold, so by default it is.
 - **Should a failed fetch or finder be tried again?** It isn't. The command can't tell a damaged snapshot from a program that ran out of disk or memory, so both are bridged, with the reason in the output and exit code 3.
 - **Should a stopped run resume?** It starts over, since particle lists are only kept in memory.
-- **Should a snapshot that's really one of the command's own files be refused?** Only a name that spells out a scratch folder is. The command can't look at the snapshots itself, so it would still remove one that's in its scratch folder under another name, or replace one that is its trees.txt.
 
 ## Rules that must always hold
 1. A clump has at most one descendant: the clump that shares the most particles with it, by exact count, in the first snapshot that has a match. A tie goes to the lowest clump number.
@@ -22,5 +21,6 @@
 - The run fails, and leaves any earlier trees.txt, if a program can't be started, a copy can't be removed or no snapshot is readable.
 - A second run with the same `--out` is refused while the first is going.
 - A fetched copy has the last part of its snapshot's name, and anything that the finder writes beside it is removed with it.
-- A snapshot's name can't begin with - or +, which a program could take for an option. Nor can it go through a folder named .galaxy-trees.scratch, which a run would empty. Snapshots are numbered from 0.
+- A snapshot's name can't begin with - or +, which a program could take for an option. Snapshots are numbered from 0.
+- A snapshot is refused if its name goes through a folder named .galaxy-trees.scratch, or leads into the output's scratch folder or to its trees.txt. Links are followed, but a second mount or a fetcher's own way of naming isn't seen through. A name that can't be followed is left to the fetcher or the finder.
 - Trees are in order of their last clumps: latest snapshot first, and then lowest clump number. Progenitors that share equally many particles are in that order too.

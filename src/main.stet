@@ -35,12 +35,26 @@ Options is cli.Cli {
 
 type Snapshots = List<SnapshotName> where it.size > 0
 
-type SnapshotName = Text
-  where it.get(0) is some(first) and first is not '-' | '+', "can't be empty, or begin with - or +",
-    not it.split('/').has(".galaxy-trees.scratch"),
+// A name may only mean something to the fetcher, so its spelling is checked too.
+type SnapshotName = cli.File
+  where it.text().get(0) is not some('-' | '+'), "can't begin with - or +",
+    not it.text().split('/').has(".galaxy-trees.scratch"),
     "can't be in a scratch folder, which a run empties"
 
 type Timeout = Duration where it > 0s, "has to be above 0"
+
+fn Options.snapshot_names(self) -> List<Text> { @snapshots.map(snapshot => copy snapshot.text()) }
+
+// Returns a snapshot that would be lost if `doomed` were removed or replaced.
+fn snapshot_within(snapshots: [SnapshotName], doomed: Path) -> SnapshotName? {
+  if not io.exists(doomed) { return none }
+  for snapshot in snapshots {
+    // A name that can't be followed is left to the fetcher or the finder, so that it's bridged.
+    if io.is_within(snapshot.path(), doomed) catch _ { false } { return snapshot }
+  }
+
+  none
+}
 
 // The trees were written, but they bridge a snapshot that the user may want to look at.
 const exit_some_unreadable: u8 = 3
@@ -52,28 +66,46 @@ fn build_trees(options: Options) -> u8 {
       descent.are_right_trees(progress.inputs(), written)
         and progress.schedule.limits.look_ahead == options.look_ahead
         and progress.min_shared == options.min_shared
-        and names == options.snapshots
+        and names == options.snapshot_names()
     }
   }
 
   claim before Pipeline.run(pipeline) {
-    pipeline.snapshots == options.snapshots
+    pipeline.snapshots == options.snapshot_names()
       and pipeline.limits.finders == options.on_disk
       and pipeline.limits.comparisons == options.comparisons
   }
 
-  // The output is only ever replaced whole.
-  claim never uses files except [io.make_folders, io.lock, io.remove_tree, io.save_with, exec.run]
+  // The output is only ever replaced whole, and a snapshot is only looked up.
+  claim never uses files except [
+    io.exists,
+    io.is_within,
+    io.make_folders,
+    io.lock,
+    io.remove_tree,
+    io.save_with,
+    exec.run,
+  ]
 
-  Options { snapshots, on_disk, comparisons, look_ahead, min_shared, .. } = options
+  Options { on_disk, comparisons, look_ahead, min_shared, .. } = options
+  snapshots = options.snapshot_names()
   out = options.out.path()
+  scratch: Path = "{out}/.galaxy-trees.scratch"
+  output: Path = "{out}/trees.txt"
+  at_risk =
+    snapshot_within(options.snapshots, scratch) else snapshot_within(options.snapshots, output)
+  if at_risk is some(snapshot) {
+    return cli.report(
+      cli.invalid("galaxy-trees", "{snapshot} is among the files that a run removes or replaces")
+    )
+  }
+
   io.make_folders(out)
   _lock = io.lock("{out}/.galaxy-trees.lock", 0s) catch io.Error { reason: :busy, .. } {
     fail error.other("another run is using {options.out}")
   }
 
   // Copies that a killed run left behind would be on top of this run's limit.
-  scratch: Path = "{out}/.galaxy-trees.scratch"
   io.remove_tree(scratch)
 
   trees = Pipeline {
@@ -93,7 +125,7 @@ fn build_trees(options: Options) -> u8 {
   unreadable = trees.snapshots.count(snapshot => snapshot is :unreadable(_))
   if unreadable == snapshots.size { fail error.other("no snapshot was readable") }
 
-  io.save_with("{out}/trees.txt", add => report.write(trees, snapshots, add))
+  io.save_with(output, add => report.write(trees, snapshots, add))
   if unreadable == 0 { return 0 }
   io.report(
     exit_some_unreadable,

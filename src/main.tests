@@ -279,6 +279,20 @@ test "a snapshot is kept if trees.txt is a link to it" {
   })
 }
 
+test "a snapshot whose name can't be followed is still bridged" {
+  name = each("circle", "closed/b", "a/b", "b".repeat(5000))
+  with_tool(() => {
+    write_file("a", "particles")
+    write_file("closed/b", "particles")
+    file_details.chmod("closed", 0)
+    file_details.make_symlink("circle", "circle")
+    lists("a", "1: 1")
+    Exec.register("fof", Script { code: 1 }, [name])
+    expect build("a {name} a").exit_code == 3
+    expect rows() == ["0 2 1 1 -1 -1 0 -", "0 0 1 1 2 1 1 unreadable"]
+  })
+}
+
 test "a copy that can't be removed ends the run before another is fetched" {
   finder_code = each(0, 1)
   with_tool(() => {

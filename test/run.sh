@@ -57,6 +57,28 @@ chmod +x linking-fetcher folder-finder
 expect_exit 0 --finder ./folder-finder --fetch ./linking-fetcher --out linked archive
 diff -r archive originals
 
+# A killed run's link to a snapshot doesn't put that snapshot at risk.
+mkdir -p linked/.galaxy-trees.scratch/0
+ln -s "$PWD/archive" linked/.galaxy-trees.scratch/0/archive
+expect_exit 0 --finder ./folder-finder --fetch ./linking-fetcher --out linked archive
+diff -r archive originals
+
+# A snapshot that's in the scratch folder is kept, even if its name doesn't say where it is.
+mkdir -p killed/.galaxy-trees.scratch/0
+cp a killed/.galaxy-trees.scratch/0
+ln -s killed/.galaxy-trees.scratch/0/a rescued
+expect_exit 2 --finder cat --out killed rescued
+(cd killed/.galaxy-trees.scratch/0 && expect_exit 2 --finder cat --out ../.. a)
+ln -s killed/.galaxy-trees.scratch/0 rescued-parts
+expect_exit 2 --finder cat --out killed rescued-parts/base-name
+cmp a rescued
+
+# Looking up names that aren't local files adds no messages.
+printf '#!/bin/sh\necho 1: 1\n' > remote-finder
+chmod +x remote-finder
+expect_exit 0 --finder ./remote-finder --out linked --on-disk 1 a s3://bucket/b
+printf '%s: 1 clump\n' a s3://bucket/b | diff - err
+
 # SIGTERM stops the finder, removes its copy and leaves the old trees.
 cat > stuck-finder <<'END'
 #!/bin/sh
