@@ -307,6 +307,21 @@ test "a copy that can't be removed ends the run before another is fetched" {
   })
 }
 
+test "a copy of a read-only folder is removed, and the run goes on" {
+  with_tool(() => {
+    Exec.register("get", Script { steps: [:sleep(10s)] })
+    Exec.register("fof", Script {})
+    process = start_command("--finder fof --fetch get --out out --on-disk 1 snapdir_0 snapdir_1")
+    wait(1s)
+
+    // This is what `cp -r` leaves.
+    write_file("out/.galaxy-trees.scratch/0/snapdir_0/part.0", "particles")
+    file_details.chmod("out/.galaxy-trees.scratch/0/snapdir_0", 0o555)
+    expect process.wait_for_exit(1m) == 0
+    expect read_file("out/.galaxy-trees.scratch/0/snapdir_0/part.0") is none
+  })
+}
+
 test "a run that's stopped leaves the old trees, and blames no snapshot" {
   with_tool(() => {
     lists("a", "1: 1")
