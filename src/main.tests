@@ -1,6 +1,7 @@
 // These tests run the real main on a simulated machine, with a scripted finder.
 import exec { Script }
 import file_details
+import io
 import sim
 import system
 import server/scenarios {
@@ -319,6 +320,42 @@ test "a copy of a read-only folder is removed, and the run goes on" {
     file_details.chmod("out/.galaxy-trees.scratch/0/snapdir_0", 0o555)
     expect process.wait_for_exit(1m) == 0
     expect read_file("out/.galaxy-trees.scratch/0/snapdir_0/part.0") is none
+  })
+}
+
+type Mode = Int where 0 <= it <= 0o777
+
+// Leaves what a fetcher might, with links to the archive in among it.
+fn write_copy(modes: [Mode; 4]) {
+  top: Path = "out/.galaxy-trees.scratch/0"
+  write_file("{top}/a/parts/0", "particles")
+  file_details.make_symlink("/here/archive", "{top}/a/parts/symbolic")
+  file_details.make_hard_link("archive/a", "{top}/a/parts/hard")
+  file_details.chmod("{top}/a/parts/0", modes[0])
+  file_details.chmod("{top}/a/parts", modes[1])
+  file_details.chmod("{top}/a", modes[2])
+  file_details.chmod(top, modes[3])
+}
+
+test "a copy is removed whatever its modes, and the archive keeps its own" (modes: [Mode; 4]) {
+  (is_from_killed_run, finder_code) = each((true, 0), (false, 0), (false, 1))
+  with_tool(() => {
+    write_file("archive/a", "particles")
+    file_details.chmod("archive/a", 0o444)
+    file_details.chmod("archive", 0o555)
+    Exec.register("get", Script { steps: [:sleep(10s)] })
+    Exec.register("fof", Script {})
+    Exec.register("fof", Script { code: finder_code }, ["out/.galaxy-trees.scratch/0/a"])
+    if is_from_killed_run { write_copy(modes) }
+    process = start_command("--finder fof --fetch get --out out --on-disk 1 archive/a archive/b")
+    wait(1s)
+    if not is_from_killed_run { write_copy(modes) }
+
+    wait(14s)
+    expect io.list_names("out/.galaxy-trees.scratch") == ["1"]
+    expect process.wait_for_exit(1m) == 3 * finder_code
+    expect file_details.metadata("archive", follow: false)?.mode == 0o555
+    expect file_details.metadata("archive/a", follow: false)?.mode == 0o444
   })
 }
 
