@@ -20,7 +20,7 @@
 - A fetcher or finder that leaves a process running for over 10 s makes its snapshot unreadable, and that process is killed.
 - The run fails, and leaves any earlier trees.txt, if a program can't be started, a copy can't be removed or no snapshot is readable.
 - A second run with the same `--out` is refused while the first is going.
-- A fetched copy has the last part of its snapshot's name, and anything that the finder writes beside it is removed with it.
+- A fetched copy has the last part of its snapshot's name, and anything that the finder writes beside it is removed with it, even if it's read-only.
 - A snapshot's name can't begin with - or +, which a program could take for an option. Snapshots are numbered from 0.
 - A snapshot is refused if its name goes through a folder named .galaxy-trees.scratch, or leads into the output's scratch folder or to its trees.txt. Links are followed, but a second mount or a fetcher's own way of naming isn't seen through. A name that can't be followed is left to the fetcher or the finder.
 - Trees are in order of their last clumps: latest snapshot first, and then lowest clump number. Progenitors that share equally many particles are in that order too.

@@ -5,6 +5,7 @@ import error
 import exec { any_argument }
 import io
 import ./catalog { Catalog }
+import ./copies
 
 // Fetched snapshots go in `scratch`, each in a folder of its own.
 pub data Finder { program: cli.Setting, fetcher: cli.Setting?, scratch: Path, timeout: Duration }
@@ -42,11 +43,11 @@ fn Finder.run_on_copy(self, fetcher: cli.Setting, snapshot: Str, folder: Path) -
     _ = output_of("fetcher", fetch, @timeout)
     @run_on(fetched)
   } catch e {
-    as_cleanup(() => io.remove_tree(folder, durable: false))
+    as_cleanup(() => copies.remove(folder))
     fail e
   }
 
-  as_cleanup(() => io.remove_tree(folder, durable: false))
+  as_cleanup(() => copies.remove(folder))
   listing
 }
 

@@ -5,6 +5,7 @@ import exec
 import io
 import sockets
 import tasks
+import ./copies
 import ./descent
 import ./finder { Finder }
 import ./matching { MinShared }
@@ -82,7 +83,7 @@ fn build_trees(options: Options) -> u8 {
     io.is_within,
     io.make_folders,
     io.lock,
-    io.remove_tree,
+    copies.remove,
     io.save_with,
     exec.run,
   ]
@@ -106,7 +107,7 @@ fn build_trees(options: Options) -> u8 {
   }
 
   // Copies that a killed run left behind would be on top of this run's limit.
-  io.remove_tree(scratch)
+  copies.remove(scratch)
 
   trees = Pipeline {
     snapshots,
@@ -120,7 +121,7 @@ fn build_trees(options: Options) -> u8 {
     min_shared,
   }.run().trees
 
-  io.remove_tree(scratch)
+  copies.remove(scratch)
 
   unreadable = trees.snapshots.count(snapshot => snapshot is :unreadable(_))
   if unreadable == snapshots.size { fail error.other("no snapshot was readable") }

@@ -57,6 +57,12 @@ chmod +x linking-fetcher folder-finder
 expect_exit 0 --finder ./folder-finder --fetch ./linking-fetcher --out linked archive
 diff -r archive originals
 
+# A copy of a read-only folder is removed. Modes don't stop root, so src/main.tests tries this too.
+printf '#!/bin/sh\ncp -r "$1" "$2" && chmod -R a-w "$2"\n' > read-only-fetcher
+chmod +x read-only-fetcher
+expect_exit 0 --finder ./folder-finder --fetch ./read-only-fetcher --out read-only archive archive
+[ ! -e read-only/.galaxy-trees.scratch ]
+
 # A killed run's link to a snapshot doesn't put that snapshot at risk.
 mkdir -p linked/.galaxy-trees.scratch/0
 ln -s "$PWD/archive" linked/.galaxy-trees.scratch/0/archive

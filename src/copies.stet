@@ -1,0 +1,22 @@
+// Removes fetched copies, whatever modes the fetcher gave them.
+import file_details
+import io
+
+pub fn remove(folder: Path) {
+  claim if succeeds { io.remove_tree(path: folder) returned _ }
+
+  io.remove_tree(folder, durable: false) catch io.Error { reason: :denied, .. } {
+    // A copy of a read-only folder is read-only too, so what's in it can't be removed as it is.
+    if io.stat_no_follow(folder) is some(top) { make_folders_writable(folder, top.device) }
+    io.remove_tree(folder, durable: false)
+  }
+}
+
+// It leaves files, links and other disks alone, since any of those could be an original.
+fn make_folders_writable(path: Path, device: Int) {
+  stat = io.stat_no_follow(path) else return
+  if stat.kind is not :folder or stat.device != device { return }
+
+  file_details.chmod(path, 0o700)
+  for name in io.list_names(path) { make_folders_writable("{path}/{name}", device) }
+}
