@@ -55,7 +55,7 @@ Proved, of the lists that a run has read:
 - The kind of gap that's worked out for a link names each reason that applies, and is none only between neighbors.
 
 Proved, of the way that it runs:
-- A snapshot only counts as readable if each program that was run on it exited with 0 and left nothing that had to be killed. A fetched one only counts as read or unreadable once its copy has been removed.
+- A snapshot only counts as readable if each program that was run on it exited with 0 and left nothing that had to be killed. A fetched one only counts as read or unreadable once the folder for its copy has been removed, after its programs have run.
 - The schedule holds a particle list exactly while an unfinished comparison could need it, so no comparison finds a list gone.
 - The schedule never has more than `--on-disk` snapshots or `--comparisons` comparisons under way. When it's asked for a job, it starts any that's ready and has room, except that finders give way to a ready comparison.
 - Until the schedule is done, it has a job to start or one to wait for, and it can only start so many.
@@ -72,5 +72,6 @@ Only tested:
 - Reading the finder's output, which includes each clump's count of particles.
 - The text of trees.txt, and the order of its trees and branches. Runs with random delays, and with jobs that finish in random orders, are compared row by row with a plain model.
 - The workers do every job that they're handed, so a run ends if your programs do.
-- The options' defaults, the exit codes, and that your snapshots are left as they were.
+- Each copy goes in a folder of its own, and is what the finder is given.
+- The options' defaults, the exit codes, and that your snapshots are left as they were, however they're named.
 - After a signal, a crash, a power cut or a failing disk, trees.txt is the old file or a whole new one.

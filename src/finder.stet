@@ -16,8 +16,12 @@ pub data Unreadable { reason: Text }
 pub fn Finder.list_clumps(self, number: Int, snapshot: Str) -> Frozen<Catalog> {
   // A snapshot only counts as readable if neither program failed, and what was printed was parsed.
   claim if succeeds { output_of never failed }
-  claim if succeeds { catalog.parse returned _ }
+  claim if succeeds { catalog.parse returned result.value }
   claim before catalog.parse(parsed) { last output_of("finder", _, _) returned parsed }
+
+  // A fetched snapshot gives up its place only once its folder is gone, and nothing can refill it.
+  claim if @fetcher is not none and (succeeds or fails Unreadable(_)) { copies.remove returned _ }
+  claim before output_of(_, _, _) { copies.remove never called }
 
   listing = match @fetcher {
     some(fetcher) => @run_on_copy(fetcher, snapshot, "{@scratch}/{number}")

@@ -75,6 +75,8 @@ fn build_trees(options: Options) -> u8 {
     pipeline.snapshots == options.snapshot_names()
       and pipeline.limits.finders == options.on_disk
       and pipeline.limits.comparisons == options.comparisons
+      and (pipeline.finder.fetcher is none) == (options.fetch is none)
+      and pipeline.finder.timeout == (options.timeout else forever)
   }
 
   // The output is only ever replaced whole, and a snapshot is only looked up.

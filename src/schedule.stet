@@ -67,7 +67,8 @@ spec fn searches_are_sound(stages: [Stage], look_ahead: Int) -> Bool {
   every source in 0..stages.size {
     if stages[source] is :searching(next) | :comparing(next) {
       source < next <= stages.size
-        and (stages[source] is :searching(_) or (next < stages.size and stages[next].is_readable()))
+        and (stages[source] is :searching(_)
+          or (next < stages.size and stages[next] is :searching(_) | :comparing(_) | :linked))
         and tries_before(stages, source, next) < look_ahead
         and every passed in source + 1..next { stages[passed] is not :waiting | :finding }
     }
