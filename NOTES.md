@@ -1,9 +1,11 @@
 # Notes
 
 ## Open questions
+- **Does your finder list a subclump's particles in its host too?** Then the trees can show mergers that never happened, since the host shares at least as many particles as the subclump's own successor. With `1: 1 2 3 4` and `2: 3 4` in every snapshot, clump 2 merges into clump 1 each time. Another rule for ties wouldn't be enough, as the host wins outright once the subclump loses a particle to it. The command could instead refuse such lists, or count each particle only for its smallest clump.
 - **Is a clump that passes through a larger one lost, or merged?** Here it's lost only if no clump of the next readable snapshot has `--min-shared` of its particles. So if the finder gives its particles to the host for a while, that's a merger, and the clump starts a new branch when it comes out.
 - **Is one shared particle enough for a link?** The spec gives no threshold, so by default it is.
-- **Should a failed fetch or finder be tried again?** It isn't. The command can't tell a damaged snapshot from a program that ran out of disk or memory, so both are bridged, with the reason in the output and exit code 3.
+- **Should a failed fetch or finder be tried again?** It isn't. The command can't tell a damaged snapshot from a program that ran out of disk or memory, so both are bridged, with the reason in the output and exit code 3. Those trees replace earlier ones, even if the archive went offline after the first snapshot. The run could instead fail once too many are unreadable.
+- **Should a list have to mark its end?** It doesn't, so if the finder exits with 0, a list that's empty or cut short is taken as whole. Its missing clumps then seem to vanish. An end line would catch that, but every finder would have to print one.
 - **Should a stopped run resume?** It starts over, since particle lists are only kept in memory.
 
 ## Rules that must always hold
@@ -19,6 +21,7 @@
 - A list is malformed if it repeats a clump number or has a clump with no particles. An empty list is a readable snapshot with no clumps.
 - A fetcher or finder that leaves a process running for over 10 s makes its snapshot unreadable, and that process is killed.
 - The run fails, and leaves any earlier trees.txt, if a program can't be started, a copy can't be removed or no snapshot is readable.
+- Neither program can ask for a password on the terminal, and trying to ends the run. Their standard error is shown, but what the fetcher prints on standard output is dropped.
 - A second run with the same `--out` is refused while the first is going.
 - A fetched copy has the last part of its snapshot's name, and anything that the finder writes beside it is removed with it, even if it's read-only.
 - A snapshot's name can't begin with - or +, which a program could take for an option. Snapshots are numbered from 0.

@@ -21,9 +21,9 @@ Name the snapshots earliest first. A shell puts snap_10 before snap_2, so check 
 | `--min-shared 1` | How many shared particles a link needs. |
 | `--timeout DURATION` | A time limit, such as `2h`, for each run of the fetcher or the finder. There's none by default. |
 
-A clump's descendant is in the first later snapshot that has a match for it. It's the clump there that shares the most particles, and a tie goes to the lowest clump number.
+A clump's descendant is in the first later snapshot that has a match for it. It's the clump there that shares the most particles, and a tie goes to the lowest clump number. Have your finder list each particle only in its innermost clump, or a subclump can seem to merge into its host in every snapshot.
 
-A snapshot is unreadable if either program fails on it or runs out of time, or if its list is malformed. The exit code is 0 if all were readable, 3 if the trees were written without some, 1 if the run failed, and 2 for a bad command line.
+A snapshot is unreadable if either program fails on it or runs out of time, or if its list is malformed. The exit code is 0 if all were readable, 3 if the trees were written without some, 1 if the run failed, and 2 for a bad command line, such as a snapshot that's in the scratch folder or is trees.txt.
 
 ## The trees
 The example has a damaged snapshot, so it exits with 3, and writes this to tmp/example/trees.txt:
