@@ -44,6 +44,56 @@ test "a merger is followed across an unreadable snapshot and a vanished clump" {
   })
 }
 
+// Runs the command on a snapshot for each listing. The snapshots are named s0, s1 and so on.
+fn build_from(listings: [Str]) -> CommandResult {
+  names = List.filled_by(listings.size, number => "s{number}")
+  for number, listing in listings { lists(names[number], listing) }
+  build(names.join(" "))
+}
+
+test "a subclump that's listed in its host too leads to itself" {
+  with_tool(() => {
+    result = build_from(["1: 1 2 3 4 5\n2: 4 5\n", "1: 1 2 3 4 5\n2: 4 5\n"])
+    expect result.exit_code == 0 and result.stdout == ""
+    expect rows()
+      == ["0 1 1 5 -1 -1 0 -", "0 0 1 5 1 1 3 -", "1 1 2 2 -1 -1 0 -", "1 0 2 2 1 2 2 -"]
+  })
+}
+
+test "a subclump with one of its own may lose a particle to its host, and not merge" {
+  with_tool(() => {
+    result = build_from([
+      "1: 1 2 3 4 5 6 7 8\n2: 4 5 6 7 8\n3: 7 8\n",
+      "1: 1 2 3 4 5 6 7 8\n2: 5 6 7 8\n3: 7 8\n",
+    ])
+    expect result.exit_code == 0 and result.stdout == ""
+    expect rows() == [
+      "0 1 1 8 -1 -1 0 -",
+      "0 0 1 8 1 1 3 -",
+      "1 1 2 4 -1 -1 0 -",
+      "1 0 2 5 1 2 2 -",
+      "2 1 3 2 -1 -1 0 -",
+      "2 0 3 2 1 3 2 -",
+    ]
+  })
+}
+
+test "of two clumps with the same particles, the higher number is a tree by itself" {
+  with_tool(() => {
+    result = build_from(["5: 1 2\n4: 2 1 1 1\n", "9: 1 2\n"])
+    expect result.exit_code == 0 and result.stdout == ""
+    expect rows() == ["0 1 9 2 -1 -1 0 -", "0 0 4 2 1 9 2 -", "1 0 5 2 -1 -1 0 -"]
+  })
+}
+
+test "a subclump that dissolves merges into its host" {
+  with_tool(() => {
+    result = build_from(["1: 1 2 3 4 5 6\n2: 5 6\n", "1: 1 2 3 4 5 6\n"])
+    expect result.exit_code == 0 and result.stdout == ""
+    expect rows() == ["0 1 1 6 -1 -1 0 -", "0 0 1 6 1 1 4 -", "0 0 2 2 1 1 2 -"]
+  })
+}
+
 test "a list that's cut short, late or malformed isn't used" {
   (script, reason) = each(
     (Script { steps: [:stdout("5: 1\n")], code: 1 }, "the finder exited with 1"),
