@@ -16,6 +16,8 @@ pub type Catalog { pub readonly clumps: List<Clump>, pub readonly members: List<
     every i in 1..clumps.size { clumps[i - 1].id < clumps[i].id }
   // No particle is in a clump that isn't listed, so no link can lead to one.
   claim every member in @members { has_clump(@clumps, member.clump) }
+  // A particle counts for just one clump.
+  claim every i in 1..@members.size { @members[i - 1].particle < @members[i].particle }
 
 pub spec fn has_clump(clumps: [Clump], id: ClumpId) -> Bool {
   any clump in clumps { clump.id == id }

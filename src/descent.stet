@@ -69,6 +69,17 @@ pub spec fn is_missing_from(inputs: Inputs, source: Int, clump: ClumpId, target:
       and has_no_match(earlier.value, later.value, clump, inputs.min_shared))
 }
 
+// Identical snapshots never show a merger: a link between them leads from a clump to itself.
+pub proof fn identical_lists_never_merge(inputs: Inputs, source: Int, clump: ClumpId, link: Link) {
+  require inputs.min_shared >= 1, is_right_link(inputs, source, clump, link)
+  require inputs.listings[source] == inputs.listings[link.snapshot]
+  claim link.clump == clump
+
+  if inputs.listings[source] is :readable(list) {
+    matching.only_overlaps_itself(list.value, clump, link.clump)
+  }
+}
+
 // They differ at most in the words that say why a snapshot is unreadable.
 pub spec fn are_same_trees(a: Forest, b: Forest) -> Bool {
   a.snapshots.size == b.snapshots.size and every at, snapshot in a.snapshots {

@@ -94,6 +94,22 @@ test "a subclump that dissolves merges into its host" {
   })
 }
 
+test "identical snapshots never show a merger, however their clumps overlap" (
+  members: List<(model.ClumpNumber, model.Particle)>,
+  min_shared: Few,
+) {
+  with_tool(() => {
+    sky = Sky { members, seconds: 0 }
+    lists("s", sky.listing())
+    expect build("--min-shared {min_shared} s s s").exit_code == 0
+    expect rows().size == 3 * sky.clumps().size
+    for row in rows() {
+      columns = row.words().list()
+      expect columns[5] == columns[2] or columns[5] == "-1"
+    }
+  })
+}
+
 test "a list that's cut short, late or malformed isn't used" {
   (script, reason) = each(
     (Script { steps: [:stdout("5: 1\n")], code: 1 }, "the finder exited with 1"),

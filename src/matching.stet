@@ -53,6 +53,12 @@ pub spec fn are_best_matches(
     }
 }
 
+// A list that's compared with itself has no particle that moves to another clump.
+pub proof fn only_overlaps_itself(list: Catalog, from: ClumpId, to: ClumpId) {
+  claim overlap(list.members, list.members, from, to)
+    == if from == to { list.members.count(member => member.clump == from) } else { 0 }
+}
+
 // The most shared particles win, and a tie goes to the lowest clump number.
 fn Match.beats(self, other: Match) -> Bool {
   @shared > other.shared or (@shared == other.shared and @clump < other.clump)

@@ -18,6 +18,18 @@ pub fn Sky.clumps(self) -> List<Int> {
   [0, 1, 2, 3].filter(clump => not @particles(clump).is_empty())
 }
 
+// Leaves out each particle that's also in a smaller clump, or in an equal one with a lower number.
+fn Sky.own_particles(self, clump: Int) -> Set<Int> {
+  var own = @particles(clump)
+  for other in @clumps() {
+    if (@particles(other).size, other) < (@particles(clump).size, clump) {
+      own = own.difference(@particles(other))
+    }
+  }
+
+  own
+}
+
 // What a finder would print, with the clumps out of order.
 pub fn Sky.listing(self) -> Text {
   lines = @clumps().map(clump => "{clump}: {@particles(clump).map(id => "{id}").join(" ")}")
@@ -39,14 +51,14 @@ pub data Universe { skies: List<Sky>, look_ahead: Few, min_shared: Few }
 
 // Returns the descendant's snapshot and clump, and the count of shared particles.
 fn Universe.descendant(self, snapshot: Int, clump: Int) -> (Int, Int, Int)? {
-  particles = @skies[snapshot].particles(clump)
+  particles = @skies[snapshot].own_particles(clump)
   var tries = 0
   for later, sky in @skies {
     if later <= snapshot or sky.members is none or tries == @look_ahead { continue }
     tries += 1
     for shared in reverse @min_shared..particles.size + 1 {
       for other in sky.clumps() {
-        if sky.particles(other).intersection(particles).size == shared {
+        if sky.own_particles(other).intersection(particles).size == shared {
           return (later, other, shared)
         }
       }
