@@ -1,7 +1,6 @@
 # Notes
 
 ## Open questions
-- **Does your finder list a subclump's particles in its host too?** Then the trees can show mergers that never happened, since the host shares at least as many particles as the subclump's own successor. With `1: 1 2 3 4` and `2: 3 4` in every snapshot, clump 2 merges into clump 1 each time. Another rule for ties wouldn't be enough, as the host wins outright once the subclump loses a particle to it. The command could instead refuse such lists, or count each particle only for its smallest clump.
 - **Is a clump that passes through a larger one lost, or merged?** Here it's lost only if no clump of the next readable snapshot has `--min-shared` of its particles. So if the finder gives its particles to the host for a while, that's a merger, and the clump starts a new branch when it comes out.
 - **Is one shared particle enough for a link?** The spec gives no threshold, so by default it is.
 - **Should a failed fetch or finder be tried again?** It isn't. The command can't tell a damaged snapshot from a program that ran out of disk or memory, so both are bridged, with the reason in the output and exit code 3. Those trees replace earlier ones, even if the archive went offline after the first snapshot. The run could instead fail once too many are unreadable.
@@ -15,9 +14,11 @@
 4. No more snapshots are on my disk at once than I allowed, and my originals are never touched.
 5. Every clump is in exactly one tree, and every link that skips a snapshot is marked with the reason.
 6. A run that fails or is stopped never leaves me partial trees.
+7. A particle counts for just one clump of a snapshot, so identical snapshots never show a merger.
+8. Whole lists in which no particle is in two clumps lose nothing to rule 7: every particle counts, and they're linked about as fast as without it.
 
 ## Other rules
-- A particle may be in several clumps of a snapshot, and counts for each. One that's repeated in a clump counts once.
+- A particle that's repeated in a clump counts once.
 - A list is malformed if it repeats a clump number or has a clump with no particles. An empty list is a readable snapshot with no clumps.
 - A fetcher or finder that leaves a process running for over 10 s makes its snapshot unreadable, and that process is killed.
 - The run fails, and leaves any earlier trees.txt, if a program can't be started, a copy can't be removed or no snapshot is readable.

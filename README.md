@@ -21,7 +21,9 @@ Name the snapshots earliest first. A shell puts snap_10 before snap_2, so check 
 | `--min-shared 1` | How many shared particles a link needs. |
 | `--timeout DURATION` | A time limit, such as `2h`, for each run of the fetcher or the finder. There's none by default. |
 
-A clump's descendant is in the first later snapshot that has a match for it. It's the clump there that shares the most particles, and a tie goes to the lowest clump number. Have your finder list each particle only in its innermost clump, or a subclump can seem to merge into its host in every snapshot.
+A clump's descendant is in the first later snapshot that has a match for it. It's the clump there that shares the most particles, and a tie goes to the lowest clump number.
+
+Your finder may list a subclump's particles in its host too. A particle that's in several clumps of a snapshot counts only for the smallest: the one that lists the fewest different particles, and then the one with the lowest number. That goes for both snapshots of a comparison, and so for `shared` and `--min-shared`. The `particles` column is the clump's mass, and counts all the different particles that were listed for it. A clump that's left with none of its own keeps its row, as a tree by itself.
 
 A snapshot is unreadable if either program fails on it or runs out of time, or if its list is malformed. The exit code is 0 if all were readable, 3 if the trees were written without some, 1 if the run failed, and 2 for a bad command line, such as a snapshot that's in the scratch folder or is trees.txt.
 
@@ -49,6 +51,8 @@ On four cores, 300 snapshots with 2 million clumped particles each, and 3.4 mill
 
 ## What's proved, and what's tested
 Proved, of the lists that a run has read:
+- Each listed particle counts for exactly one clump of its snapshot: the smallest that lists it, and then the lowest number. Counting the clumps' sizes is only tested.
+- A link between two identical lists leads from a clump to itself, so it's never a merger.
 - A clump's descendant is in the first readable snapshot within the look-ahead that has a match. It's the clump there that shares the most particles, by exact count, and the lowest number wins a tie. A clump has no descendant only if none of those snapshots has a match. src/descent.stet states this rule.
 - Two finished runs with the same lists, `--look-ahead` and `--min-shared` have the same clumps and links, whichever jobs finished first and however many ran at once. Under `--timeout`, a busy machine can still change which snapshots are readable.
 - Every listed clump is in exactly one tree, once. A tree begins with a clump that has no descendant, and holds just the clumps whose links lead there.

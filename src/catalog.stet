@@ -1,19 +1,16 @@
 // One snapshot's particle list, and how it's read from what the finder prints.
 
 pub type ClumpId = u64
+
+// `particles` is the clump's mass, so it includes those that count for a smaller clump.
 pub data Clump { id: ClumpId, particles: Int }
 
-// Says that a particle is in a clump. A particle may be in several, as with nested clumps.
+// Says that a particle is in a clump.
 pub data Member { particle: u64, clump: ClumpId }
-
-pub fn Member.is_before(self, other: Member) -> Bool {
-  @particle < other.particle or (@particle == other.particle and @clump < other.clump)
-}
 
 // The members' order lets two catalogs be compared in one pass.
 pub type Catalog { pub readonly clumps: List<Clump>, pub readonly members: List<Member> }
-  where every i in 1..members.size { members[i - 1].is_before(members[i]) },
-    every i in 1..clumps.size { clumps[i - 1].id < clumps[i].id }
+  where every i in 1..clumps.size { clumps[i - 1].id < clumps[i].id }
   // No particle is in a clump that isn't listed, so no link can lead to one.
   claim every member in @members { has_clump(@clumps, member.clump) }
   // A particle counts for just one clump.
@@ -62,11 +59,56 @@ pub fn parse(listing: [u8]) -> Catalog {
     if members[i] == members[i - 1] { sizes[members[i].clump] -= 1 }
   }
 
-  members.dedup()
+  Catalog.new(sizes, members)
+}
+
+// A finder may list a subclump's particles in its host too. Each is kept only for its smallest
+// clump.
+fn Catalog.new(sizes: Map<ClumpId, Int>, take members: List<Member>) -> Catalog {
+  proved require every member in members { sizes.has(member.clump) }
+  proved require every i in 1..members.size { members[i - 1].particle <= members[i].particle }
+  claim every member: Member {
+    result.members.has(member) == is_innermost(member, old members, sizes)
+  }
+
+  spec listed = members
+  var kept = 0
+  for at in 0..members.size {
+    invariant 0 <= kept <= at and members.size == listed.size
+    invariant every i in at..members.size { members[i] == listed[i] }
+    invariant at == 0 or (kept > 0 and members[kept - 1].particle == listed[at - 1].particle)
+    invariant every i in 1..kept { members[i - 1].particle < members[i].particle }
+    invariant every i in 0..kept { is_innermost(members[i], listed[..at], sizes) }
+    invariant every j in 0..at {
+      any i in 0..kept { members[i].particle == listed[j].particle }
+    }
+
+    member = members[at]
+    if kept == 0 or members[kept - 1].particle != member.particle {
+      members[kept] = member
+      kept += 1
+    } else {
+      owner = members[kept - 1].clump
+      if (sizes[member.clump], member.clump) < (sizes[owner], owner) { members[kept - 1] = member }
+    }
+  }
+
+  members.truncate(kept)
   prove every member in members { sizes.has(member.clump) }
   clumps = sizes.map((id, particles) => Clump { id, particles })
   prove every id, _ in sizes { has_clump(clumps, id) }
   Catalog { clumps, members }
+}
+
+// The clump lists the particle. No smaller clump does, and no equal one with a lower number.
+spec fn is_innermost(member: Member, listed: [Member], sizes: Map<ClumpId, Int>) -> Bool {
+  listed.has(member) and every other in listed {
+    if other.particle == member.particle {
+      sizes.get(member.clump) is some(size)
+        and sizes.get(other.clump) is some(other_size)
+        and (size < other_size or (size == other_size and member.clump <= other.clump))
+    }
+  }
 }
 
 // Returns the lines in order of clump id, without blank lines and comments.

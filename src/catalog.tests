@@ -2,7 +2,7 @@ test "clumps come in order of id, and members in order of particle" {
   catalog = parse("9: 30 10\n2: 20 30\n")
   expect catalog.clumps == [Clump { id: 2, particles: 2 }, Clump { id: 9, particles: 2 }]
   expect catalog.members.map(member => "{member.particle}/{member.clump}").join(" ")
-    == "10/9 20/2 30/2 30/9"
+    == "10/9 20/2 30/2"
 }
 
 test "comments, blank lines and extra spaces are ignored" {
@@ -12,6 +12,12 @@ test "comments, blank lines and extra spaces are ignored" {
 test "a snapshot may have no clumps" { expect parse("").clumps.is_empty() }
 
 test "a repeated particle counts once" { expect parse("1: 5 6 5 5\n2: 5") == parse("1: 5 6\n2: 5") }
+
+test "a clump's size is all the different particles that it lists, and not those that it keeps" {
+  catalog = parse("1: 1 2 3 4\n2: 4 5 6\n3: 1 1 1 1 1 2\n4: 3 7\n")
+  expect catalog.clumps.map(clump => clump.particles) == [4, 3, 2, 2]
+  expect catalog.members.map(member => member.clump) == [3, 3, 4, 2, 2, 2, 4]
+}
 
 test "numbers use all 64 bits" {
   catalog = parse("18446744073709551615: 18446744073709551615 0 9223372036854775808")
@@ -34,7 +40,9 @@ test "a bad line is refused with its number" {
   expect parse("4: 1\n3: 2\n4: 3") fails BadLine { number: 3, problem: :repeated_clump }
 }
 
-test "a catalog has exactly the members that were listed" (listed: List<Member>) {
+test "a catalog has each particle that was listed, in the smallest clump that lists it" (
+  listed: List<Member>,
+) {
   var lines = Map<ClumpId, Text>()
   for member in listed {
     lines.get_or_insert(member.clump, "{member.clump}:").add(" {member.particle}")
@@ -42,10 +50,14 @@ test "a catalog has exactly the members that were listed" (listed: List<Member>)
 
   catalog = parse(lines.values().join("\n"))
   distinct = Set.of(listed)
-  expect Set.of(catalog.members) == distinct and catalog.clumps.size == lines.size
-  for clump in catalog.clumps {
-    expect clump.particles == distinct.count(member => member.clump == clump.id)
-  }
+  sizes =
+    Map.of(listed, member => (member.clump, distinct.count(each => each.clump == member.clump)))
+  smallest_first = listed.sorted_by(member => (sizes[member.clump], member.clump))
+  owners = listed.filter_map(
+    member => smallest_first.first_where(each => each.particle == member.particle)
+  )
+  expect Set.of(catalog.members) == Set.of(owners) and catalog.clumps.size == lines.size
+  for clump in catalog.clumps { expect clump.particles == sizes[clump.id] }
 }
 
 test "a damaged listing is read or refused, without a panic" (position: u8, byte: u8) {

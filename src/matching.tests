@@ -21,8 +21,10 @@ test "a match needs enough shared particles" {
   expect matches("1: 1 2\n2: 3 4 5", "1: 1 2 3 4 5", min_shared: 3) == "2>1:3"
 }
 
-test "a particle counts for each of the nested clumps that it's in" {
-  expect matches("1: 1 2 3 4\n2: 3 4", "5: 3 4\n6: 1 2 3 4") == "1>6:4 2>5:2"
+test "a particle counts only for its smallest clump, in both snapshots" {
+  expect matches("1: 1 2 3 4\n2: 3 4", "5: 3 4\n6: 1 2 3 4") == "1>6:2 2>5:2"
+  expect matches("1: 1 2 3 4\n2: 3 4", "6: 1 2 3 4", min_shared: 3) == ""
+  expect matches("1: 1 2 3 4", "5: 2 3 4\n6: 1 2 3 4") == "1>5:3"
 }
 
 test "only the sought clumps are matched" {
