@@ -135,24 +135,8 @@ fn count_shared(
 
     if not sought.has(member.clump) { continue }
     while start < others.size and others[start].particle < member.particle { start += 1 }
-
-    // The next member may have the same particle, so `start` stays where it is.
-    var at = start
-    spec before = counts
-    while at < others.size and others[at].particle == member.particle {
-      invariant start <= at <= others.size
-      invariant every from: ClumpId {
-        every to: ClumpId {
-          (counts.get((from, to)) else 0)
-            == (before.get((from, to)) else 0) + Int(
-              from == member.clump
-                and others[..at].has(Member { particle: member.particle, clump: to })
-            )
-        }
-      }
-
-      counts.get_or_insert((member.clump, others[at].clump), 0) += 1
-      at += 1
+    if others.get(start) is some(other) and other.particle == member.particle {
+      counts.get_or_insert((member.clump, other.clump), 0) += 1
     }
   }
 
