@@ -6,12 +6,14 @@ test "clumps come in order of id, and members in order of particle" {
 }
 
 test "comments, blank lines and extra spaces are ignored" {
-  expect parse("# finder 2.0\r\n\r\n 1 :\t5  6 \r\n") == parse("1: 5 6")
+  expect parse("# finder 2.0\r\n\r\n 1 :\t5  6 \r\n") == parse("1: 5 6\n")
 }
 
 test "a snapshot may have no clumps" { expect parse("").clumps.is_empty() }
 
-test "a repeated particle counts once" { expect parse("1: 5 6 5 5\n2: 5") == parse("1: 5 6\n2: 5") }
+test "a repeated particle counts once" {
+  expect parse("1: 5 6 5 5\n2: 5\n") == parse("1: 5 6\n2: 5\n")
+}
 
 test "a clump's size is all the different particles that it lists, and not those that it keeps" {
   catalog = parse("1: 1 2 3 4\n2: 4 5 6\n3: 1 1 1 1 1 2\n4: 3 7\n")
@@ -20,24 +22,24 @@ test "a clump's size is all the different particles that it lists, and not those
 }
 
 test "numbers use all 64 bits" {
-  catalog = parse("18446744073709551615: 18446744073709551615 0 9223372036854775808")
+  catalog = parse("18446744073709551615: 18446744073709551615 0 9223372036854775808\n")
   expect catalog.members.map(member => member.particle) == [0, 1 << 63, u64.max_value()]
   expect catalog.clumps[0].id == u64.max_value()
 }
 
 test "a bad line is refused with its number" {
-  expect parse("# note\n{each("1 2 3", "x: 1", "-1: 1", ": 1")}") fails BadLine {
+  expect parse("# note\n{each("1 2 3", "x: 1", "-1: 1", ": 1")}\n") fails BadLine {
     number: 2,
     problem: :bad_clump,
   }
 
-  expect parse("1: {each("-1", "1.5", "2: 3", "18446744073709551616")}") fails BadLine {
+  expect parse("1: {each("-1", "1.5", "2: 3", "18446744073709551616")}\n") fails BadLine {
     number: 1,
     problem: :bad_particle,
   }
 
-  expect parse("1: 2\n2:") fails BadLine { number: 2, problem: :no_particles }
-  expect parse("4: 1\n3: 2\n4: 3") fails BadLine { number: 3, problem: :repeated_clump }
+  expect parse("1: 2\n2:\n") fails BadLine { number: 2, problem: :no_particles }
+  expect parse("4: 1\n3: 2\n4: 3\n") fails BadLine { number: 3, problem: :repeated_clump }
 }
 
 test "a catalog has each particle that was listed, in the smallest clump that lists it" (
@@ -48,7 +50,7 @@ test "a catalog has each particle that was listed, in the smallest clump that li
     lines.get_or_insert(member.clump, "{member.clump}:").add(" {member.particle}")
   }
 
-  catalog = parse(lines.values().join("\n"))
+  catalog = parse(lines.values().map(line => "{line}\n").join(""))
   distinct = Set.of(listed)
   sizes =
     Map.of(listed, member => (member.clump, distinct.count(each => each.clump == member.clump)))

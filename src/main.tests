@@ -29,10 +29,10 @@ fn rows() -> List<Text> {
 
 test "a merger is followed across an unreadable snapshot and a vanished clump" {
   with_tool(() => {
-    lists("a", "1: 1 2 3\n2: 4 5")
-    lists("b", "1: 1 2 3")
+    lists("a", "1: 1 2 3\n2: 4 5\n")
+    lists("b", "1: 1 2 3\n")
     Exec.register("fof", Script { code: 7 }, ["c"])
-    lists("d", "9: 1 2 3 4 5")
+    lists("d", "9: 1 2 3 4 5\n")
     expect build("a b c d").exit_code == 3
     expect saved().contains("\n# snapshot 2 (c): unreadable: the finder exited with 7\n")
     expect rows() == [
@@ -115,14 +115,14 @@ test "a list that's cut short, late or malformed isn't used" {
     (Script { steps: [:stdout("5: 1\n")], code: 1 }, "the finder exited with 1"),
     (Script { steps: [:stdout("5: 1\n"), :sleep(1h)] }, "the finder took over 10s"),
     (
-      Script { steps: [:stdout("5: 1\n6:")] },
+      Script { steps: [:stdout("5: 1\n6:\n")] },
       "line 2 of the finder's output: the clump has no particles",
     ),
   )
   with_tool(() => {
-    lists("a", "1: 1")
+    lists("a", "1: 1\n")
     Exec.register("fof", script, ["b"])
-    lists("c", "2: 1")
+    lists("c", "2: 1\n")
     result = build("--timeout 10s a b c")
     expect result.exit_code == 3 and result.stderr.contains("b: unreadable: {reason}\n")
     expect rows() == ["0 2 2 1 -1 -1 0 -", "0 0 1 1 2 2 1 unreadable"]
@@ -152,7 +152,7 @@ test "the defaults are the ones that README.md gives" {
 
 test "by default, a clump may vanish from two readable snapshots but not from three" {
   with_tool(() => {
-    lists("seen", "1: 1")
+    lists("seen", "1: 1\n")
     lists("empty", "")
     expect build("seen empty empty seen").exit_code == 0
     expect rows() == ["0 3 1 1 -1 -1 0 -", "0 0 1 1 3 1 1 vanished"]
@@ -181,8 +181,8 @@ test "as many snapshots are fetched at once as are allowed, which is three by de
 
 test "a slow snapshot takes up one place, and the others go on" {
   with_tool(() => {
-    lists("slow", "1: 1", 100s)
-    lists("s", "1: 1", 10s)
+    lists("slow", "1: 1\n", 100s)
+    lists("s", "1: 1\n", 10s)
     process = start_command("--finder fof --out out --on-disk 3 slow s s s s s s")
     wait(5s)
     for started in [3, 5, 7] {
@@ -210,7 +210,7 @@ test "a finder that's missing or always fails leaves the old trees" {
 
 test "a second run in the same folder is refused" {
   with_tool(() => {
-    lists("a", "1: 1", 10s)
+    lists("a", "1: 1\n", 10s)
     first = start_command("--finder fof --out out a")
     wait(1s)
     expect build("a")
@@ -236,7 +236,7 @@ test "a bad command line runs nothing" {
 
 test "the limits may be as large as an Int" {
   with_tool(() => {
-    lists("a", "1: 1")
+    lists("a", "1: 1\n")
     most = Int.max_value()
     expect build("--on-disk {most} --comparisons {most} --look-ahead {most} a a").exit_code == 0
   })
@@ -246,8 +246,8 @@ test "the finder is given the fetched copy, and a snapshot that can't be fetched
   with_tool(() => {
     Exec.register("get", Script {})
     Exec.register("get", Script { code: 4 }, ["tape:run/b"])
-    lists("out/.galaxy-trees.scratch/0/a", "1: 1")
-    lists("out/.galaxy-trees.scratch/2/c", "2: 1")
+    lists("out/.galaxy-trees.scratch/0/a", "1: 1\n")
+    lists("out/.galaxy-trees.scratch/2/c", "2: 1\n")
     expect build("--fetch get tape:run/a tape:run/b tape:run/c").exit_code == 3
     expect Exec.calls.has(["get", "tape:run/a", "out/.galaxy-trees.scratch/0/a"])
     expect saved().contains("(tape:run/b): unreadable: the fetcher exited with 4\n")
@@ -282,7 +282,7 @@ test "a link to a snapshot in the scratch folder is refused too" {
     rescued = "out/.galaxy-trees.scratch/7/h"
     write_file(rescued, "particles")
     file_details.make_symlink("out/.galaxy-trees.scratch/7/h", "h")
-    lists("h", "1: 1")
+    lists("h", "1: 1\n")
     result = build("h")
     expect read_file(rescued) == "particles"
     expect result.exit_code == 2 and result.stderr.contains("h is among the files that a run")
@@ -291,7 +291,7 @@ test "a link to a snapshot in the scratch folder is refused too" {
 
 test "a snapshot that's the output's trees.txt is refused, and not replaced" {
   with_tool(() => {
-    lists("out/trees.txt", "1: 1")
+    lists("out/trees.txt", "1: 1\n")
     result = build("out/trees.txt")
     expect saved() == "old trees" and result.exit_code == 2
   })
@@ -353,7 +353,7 @@ test "a snapshot whose name can't be followed is still bridged" {
     write_file("closed/b", "particles")
     file_details.chmod("closed", 0)
     file_details.make_symlink("circle", "circle")
-    lists("a", "1: 1")
+    lists("a", "1: 1\n")
     Exec.register("fof", Script { code: 1 }, [name])
     expect build("a {name} a").exit_code == 3
     expect rows() == ["0 2 1 1 -1 -1 0 -", "0 0 1 1 2 1 1 unreadable"]
@@ -427,8 +427,8 @@ test "a copy is removed whatever its modes, and the archive keeps its own" (mode
 
 test "a run that's stopped leaves the old trees, and blames no snapshot" {
   with_tool(() => {
-    lists("a", "1: 1")
-    lists("b", "1: 1", 1h)
+    lists("a", "1: 1\n")
+    lists("b", "1: 1\n", 1h)
     process = start_command("--finder fof --out out a b a")
     wait(1m)
     process.signal(:term)

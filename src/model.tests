@@ -32,8 +32,8 @@ fn Sky.own_particles(self, clump: Int) -> Set<Int> {
 
 // What a finder would print, with the clumps out of order.
 pub fn Sky.listing(self) -> Text {
-  lines = @clumps().map(clump => "{clump}: {@particles(clump).map(id => "{id}").join(" ")}")
-  lines.reversed().join("\n")
+  lines = @clumps().map(clump => "{clump}: {@particles(clump).map(id => "{id}").join(" ")}\n")
+  lines.reversed().join("")
 }
 
 // Generated lists are mostly short, so these are drawn from a seed. One sky in four is unreadable.

@@ -40,7 +40,7 @@ test "jobs that finish in any order lead to the model's trees" (
 
 test "only the answer to a question that's open is accepted" {
   var progress = Progress.new(2, Limits { finders: 1, comparisons: 1, look_ahead: 1 }, 1)
-  for listing in ["1: 1", "2: 1"] {
+  for listing in ["1: 1\n", "2: 1\n"] {
     some(:find(snapshot)) = progress.next_job() else panic("a finder is next")
     progress.record(:found(snapshot, Frozen.of(catalog.parse(listing))))
   }

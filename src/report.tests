@@ -26,7 +26,7 @@ fn text_of(trees: Forest, name: Text = "s") -> Text {
 }
 
 test "trees are written depth first, with the main branch first" {
-  var trees = forest_of(["1: 1\n2: 2 3\n3: 9", "4: 1\n5: 2 3", "6: 1 2 3"])
+  var trees = forest_of(["1: 1\n2: 2 3\n3: 9\n", "4: 1\n5: 2 3\n", "6: 1 2 3\n"])
   join(edit trees, (0, 1), (1, 4), 1)
   join(edit trees, (0, 2), (1, 5), 2)
   join(edit trees, (1, 4), (2, 6), 1)
@@ -48,7 +48,7 @@ test "trees are written depth first, with the main branch first" {
 }
 
 test "of progenitors that share equally, the latest comes first, and then the lowest number" {
-  var trees = forest_of(["1: 1\n2: 2\n3: 5 6", "8: 3\n9: 4", "7: 1 2 3 4 5 6"])
+  var trees = forest_of(["1: 1\n2: 2\n3: 5 6\n", "8: 3\n9: 4\n", "7: 1 2 3 4 5 6\n"])
   for from in [(0, u64(1)), (0, 2), (1, 8), (1, 9)] { join(edit trees, from, (2, 7), 1) }
   join(edit trees, (0, 3), (2, 7), 2)
   expect text_of(trees).ends_with("""
@@ -65,13 +65,13 @@ test "of progenitors that share equally, the latest comes first, and then the lo
 test "each kind of gap has its own mark" {
   (first, second, expected) =
     each(("x", "x", "unreadable"), ("", "", "vanished"), ("", "x", "unreadable+vanished"))
-  var trees = forest_of(["1: 1", first, second, "2: 1"])
+  var trees = forest_of(["1: 1\n", first, second, "2: 1\n"])
   join(edit trees, (0, 1), (3, 2), 1)
   expect text_of(trees).ends_with("\n0 0 1 1 3 2 1 {expected}\n")
 }
 
 test "a clump keeps its first descendant" {
-  var trees = forest_of(["1: 1 2", "2: 1", "3: 1 2"])
+  var trees = forest_of(["1: 1 2\n", "2: 1\n", "3: 1 2\n"])
   join(edit trees, (0, 1), (1, 2), 1)
   join(edit trees, (0, 1), (2, 3), 2)
   expect text_of(trees).ends_with("\n1 0 1 2 1 2 1 -\n")

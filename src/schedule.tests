@@ -8,7 +8,7 @@ fn started(snapshots: Size, look_ahead: Limit) -> Schedule {
 
 fn Schedule.deliver(edit self, snapshots: [Int]) {
   for snapshot in snapshots {
-    @finish_finder(snapshot, Frozen.of(catalog.parse("{snapshot}: 1")))
+    @finish_finder(snapshot, Frozen.of(catalog.parse("{snapshot}: 1\n")))
   }
 }
 
