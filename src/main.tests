@@ -110,6 +110,37 @@ test "identical snapshots never show a merger, however their clumps overlap" (
   })
 }
 
+test "a list that's cut in the middle of a line is bridged" {
+  with_tool(() => {
+    whole = "1: 1 2 3\n2: 41 42 43\n"
+    result = build_from([whole, "1: 1 2 3\n2: 41 4", whole])
+    expect result.exit_code == 3 and result.stdout == "" and result.stderr.contains("cut short")
+    expect rows() == [
+      "0 2 1 3 -1 -1 0 -",
+      "0 0 1 3 2 1 3 unreadable",
+      "1 2 2 3 -1 -1 0 -",
+      "1 0 2 3 2 2 3 unreadable",
+    ]
+  })
+}
+
+test "a list that's cut in a comment is unreadable too" {
+  with_tool(() => {
+    remove_file("out/trees.txt")
+    result = build_from(["1: 1 2 3\n# finished in 4"])
+    expect result.exit_code == 1 and result.stdout == "" and result.stderr.contains("cut short")
+    expect read_file("out/trees.txt") is none
+  })
+}
+
+test "an empty list is a readable snapshot with no clumps" {
+  with_tool(() => {
+    result = build_from(["", "1: 1 2 3\n2: 41 42 43\n"])
+    expect result.exit_code == 0 and result.stdout == ""
+    expect rows() == ["0 1 1 3 -1 -1 0 -", "1 1 2 3 -1 -1 0 -"]
+  })
+}
+
 test "a list that's cut short, late or malformed isn't used" {
   (script, reason) = each(
     (Script { steps: [:stdout("5: 1\n")], code: 1 }, "the finder exited with 1"),
