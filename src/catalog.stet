@@ -34,6 +34,9 @@ type ClumpLine { number: Int, id: ClumpId, particles: [u8] }
 // Reads a line such as "7: 101 102 103" for each clump. The order of lines and of particles makes
 // no difference, and a particle that's repeated in a clump counts once.
 pub fn parse(listing: [u8]) -> Catalog {
+  // Part of a line is never taken for all of it.
+  claim if succeeds { listing.is_empty() or listing.last() == '\n' }
+
   var sizes = Map<ClumpId, Int>(), members = List<Member>()
   for line in clump_lines(listing) {
     number = line.number

@@ -141,6 +141,21 @@ test "an empty list is a readable snapshot with no clumps" {
   })
 }
 
+test "wherever a list is cut, its clumps keep their true sizes, or it's said to be cut short" {
+  whole = "# v2\r\n\n 12: 41 42\r\n3: 5 \n# end\n"
+  printed = whole[..each(0..=whole.size)]
+  with_tool(() => {
+    result = build_from(["", printed])
+    if printed.is_empty() or printed.ends_with("\n") {
+      expect result.exit_code == 0 and rows().size == printed.count(":")
+      expect rows().all(row => row.ends_with(" 12 2 -1 -1 0 -") or row.ends_with(" 3 1 -1 -1 0 -"))
+    } else {
+      expect result.exit_code == 3 and rows().is_empty()
+      expect saved().contains("(s1): unreadable: ") and saved().contains("cut short")
+    }
+  })
+}
+
 test "a list that's cut short, late or malformed isn't used" {
   (script, reason) = each(
     (Script { steps: [:stdout("5: 1\n")], code: 1 }, "the finder exited with 1"),
