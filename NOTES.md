@@ -4,7 +4,6 @@
 - **Is a clump that passes through a larger one lost, or merged?** Here it's lost only if no clump of the next readable snapshot has `--min-shared` of its particles. So if the finder gives its particles to the host for a while, that's a merger, and the clump starts a new branch when it comes out.
 - **Is one shared particle enough for a link?** The spec gives no threshold, so by default it is.
 - **Should a failed fetch or finder be tried again?** It isn't. The command can't tell a damaged snapshot from a program that ran out of disk or memory, so both are bridged, with the reason in the output and exit code 3. Those trees replace earlier ones, even if the archive went offline after the first snapshot. The run could instead fail once too many are unreadable.
-- **Should a list have to mark its end?** It doesn't, so if the finder exits with 0, a list that's empty or cut short is taken as whole. Its missing clumps then seem to vanish. An end line would catch that, but every finder would have to print one.
 - **Should a stopped run resume?** It starts over, since particle lists are only kept in memory.
 
 ## Rules that must always hold
@@ -16,10 +15,12 @@
 6. A run that fails or is stopped never leaves me partial trees.
 7. A particle counts for just one clump of a snapshot, so identical snapshots never show a merger.
 8. Whole lists in which no particle is in two clumps lose nothing to rule 7: every particle counts, and they're linked about as fast as without it.
+9. A list that stops in the middle of a line is never taken as whole.
 
 ## Other rules
 - A particle that's repeated in a clump counts once.
-- A list is malformed if it repeats a clump number or has a clump with no particles. An empty list is a readable snapshot with no clumps.
+- A list is malformed if it repeats a clump number or has a clump with no particles.
+- "Cut short" is given ahead of any other fault in a list, even if the last line is only spaces or ends with a carriage return. But if the finder failed or ran out of time, that's the reason given.
 - A fetcher or finder that leaves a process running for over 10 s makes its snapshot unreadable, and that process is killed.
 - The run fails, and leaves any earlier trees.txt, if a program can't be started, a copy can't be removed or no snapshot is readable.
 - Neither program can ask for a password on the terminal, and trying to ends the run. Their standard error is shown, but what the fetcher prints on standard output is dropped.

@@ -25,7 +25,9 @@ A clump's descendant is in the first later snapshot that has a match for it. It'
 
 Your finder may list a subclump's particles in its host too. A particle that's in several clumps of a snapshot counts only for the smallest: the one that lists the fewest different particles, and then the one with the lowest number. That goes for both snapshots of a comparison, and so for `shared` and `--min-shared`. The `particles` column is the clump's mass, and counts all the different particles that were listed for it. A clump that's left with none of its own keeps its row, as a tree by itself.
 
-A snapshot is unreadable if either program fails on it or runs out of time, or if its list is malformed. The exit code is 0 if all were readable, 3 if the trees were written without some, 1 if the run failed, and 2 for a bad command line, such as a snapshot that's in the scratch folder or is trees.txt.
+A snapshot is unreadable if either program fails on it or runs out of time, or if its list is malformed or cut short. The exit code is 0 if all were readable, 3 if the trees were written without some, 1 if the run failed, and 2 for a bad command line, such as a snapshot that's in the scratch folder or is trees.txt.
+
+A list is cut short if it doesn't end with a line feed, even if its last line is a comment. An empty list is a readable snapshot with no clumps. So a list that's cut at a line's end, or to nothing, can't be noticed, and a script around your finder has to pass on the finder's failure in its own exit code. In bash, a pipe needs `set -o pipefail` for that.
 
 ## The trees
 The example has a damaged snapshot, so it exits with 3, and writes this to tmp/example/trees.txt:
@@ -59,13 +61,13 @@ Proved, of the lists that a run has read:
 - The kind of gap that's worked out for a link names each reason that applies, and is none only between neighbors.
 
 Proved, of the way that it runs:
-- A snapshot only counts as readable if each program that was run on it exited with 0 and left nothing that had to be killed. A fetched one only counts as read or unreadable once the folder for its copy has been removed, after its programs have run.
+- A snapshot only counts as readable if each program that was run on it exited with 0 and left nothing that had to be killed, and its list is empty or ends with a line feed. A fetched one only counts as read or unreadable once the folder for its copy has been removed, after its programs have run.
 - The schedule holds a particle list exactly while an unfinished comparison could need it, so no comparison finds a list gone.
 - The schedule never has more than `--on-disk` snapshots or `--comparisons` comparisons under way. When it's asked for a job, it starts any that's ready and has room, except that finders give way to a ready comparison.
 - Until the schedule is done, it has a job to start or one to wait for, and it can only start so many.
 - Rows are only written once every snapshot is in and every search is over.
 
-These proofs begin with a list that has been parsed, and end with each tree's clumps in memory. They don't follow a job through the workers' queues, and don't rule out a panic or a lack of memory.
+Apart from that line feed, these proofs begin with a list's numbers once they've been read, and end with each tree's clumps in memory. They don't follow a job through the workers' queues, and don't rule out a panic or a lack of memory.
 
 Checked at run time:
 - A list's clumps and particles are in order before it's compared.

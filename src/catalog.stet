@@ -25,6 +25,7 @@ pub table Problem | message: Str {
   bad_particle    | "expected particle numbers from 0 to 2^64 - 1"
   no_particles    | "the clump has no particles"
   repeated_clump  | "the clump was already listed"
+  cut_short       | "the list is cut short, with no line feed at its end"
 }
 
 pub data BadLine { number: Int, problem: Problem }
@@ -34,8 +35,13 @@ type ClumpLine { number: Int, id: ClumpId, particles: [u8] }
 // Reads a line such as "7: 101 102 103" for each clump. The order of lines and of particles makes
 // no difference, and a particle that's repeated in a clump counts once.
 pub fn parse(listing: [u8]) -> Catalog {
-  // Part of a line is never taken for all of it.
-  claim if succeeds { listing.is_empty() or listing.last() == '\n' }
+  // Part of a line is never taken for all of it, and no other fault hides the cut.
+  claim (fails BadLine { problem: :cut_short, .. })
+    == not (listing.is_empty() or listing.last() == '\n')
+
+  if not listing.is_empty() and not listing.ends_with("\n") {
+    fail BadLine { number: listing.split('\n').count(), problem: :cut_short }
+  }
 
   var sizes = Map<ClumpId, Int>(), members = List<Member>()
   for line in clump_lines(listing) {

@@ -42,6 +42,12 @@ test "a bad line is refused with its number" {
   expect parse("4: 1\n3: 2\n4: 3\n") fails BadLine { number: 3, problem: :repeated_clump }
 }
 
+test "a list with no line feed at its end is cut short, whatever else is wrong in it" {
+  first = each("1: 1", "", "x", "1:", "1: x", "2: 1")
+  last = each("2: 2", "2:", "2", "# done", " ", "2: 2\r")
+  expect parse("{first}\n{last}") fails BadLine { number: 2, problem: :cut_short }
+}
+
 test "a catalog has each particle that was listed, in the smallest clump that lists it" (
   listed: List<Member>,
 ) {

@@ -159,6 +159,11 @@ test "wherever a list is cut, its clumps keep their true sizes, or it's said to 
 test "a list that's cut short, late or malformed isn't used" {
   (script, reason) = each(
     (Script { steps: [:stdout("5: 1\n")], code: 1 }, "the finder exited with 1"),
+    (Script { steps: [:stdout("5: 1")], code: 1 }, "the finder exited with 1"),
+    (
+      Script { steps: [:stdout("5: 1\n6:")] },
+      "line 2 of the finder's output: the list is cut short, with no line feed at its end",
+    ),
     (Script { steps: [:stdout("5: 1\n"), :sleep(1h)] }, "the finder took over 10s"),
     (
       Script { steps: [:stdout("5: 1\n6:\n")] },
