@@ -10,7 +10,7 @@
 1. A clump has at most one descendant: the clump that shares the most particles with it, by exact count, in the first snapshot that has a match. A tie goes to the lowest clump number.
 2. My trees are the same whichever snapshot or comparison finishes first.
 3. A particle list is kept while an unfinished comparison could need it, and no longer.
-4. No more snapshots are on my disk at once than I allowed, and my originals are never touched.
+4. No more snapshots are on my disk at once than I allowed, and my originals are never touched. The command itself may look up a snapshot's name, but never reads its contents.
 5. Every clump is in exactly one tree, and every link that skips a snapshot is marked with the reason.
 6. A run that fails or is stopped never leaves me partial trees.
 7. A particle counts for just one clump of a snapshot, so identical snapshots never show a merger.

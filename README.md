@@ -65,6 +65,7 @@ Proved, of the way that it runs:
 - The schedule holds a particle list exactly while an unfinished comparison could need it, so no comparison finds a list gone.
 - The schedule never has more than `--on-disk` snapshots or `--comparisons` comparisons under way. When it's asked for a job, it starts any that's ready and has room, except that finders give way to a ready comparison.
 - Until the schedule is done, it has a job to start or one to wait for, and it can only start so many.
+- The command itself never reads a snapshot's contents, or a copy's. It only looks up their names.
 - Rows are only written once every snapshot is in and every search is over.
 
 Apart from that line feed, these proofs begin with a list's numbers once they've been read, and end with each tree's clumps in memory. They don't follow a job through the workers' queues, and don't rule out a panic or a lack of memory.

@@ -5,6 +5,14 @@ import io
 pub fn remove(folder: Path) {
   claim if succeeds { io.remove_tree(path: folder) returned _ }
 
+  // The command's own claim on files lets this function off, so it can't read a copy either.
+  claim never uses files except [
+    io.remove_tree,
+    io.stat_no_follow,
+    io.list_names,
+    file_details.chmod,
+  ]
+
   io.remove_tree(folder, durable: false) catch io.Error { reason: :denied, .. } {
     // A copy of a read-only folder is read-only too, so what's in it can't be removed as it is.
     if io.stat_no_follow(folder) is some(top) { make_folders_writable(folder, top.device) }

@@ -137,6 +137,8 @@ fn build_trees(options: Options) -> u8 {
 }
 
 fn main() -> u8 {
+  claim never uses files except [build_trees]
+
   options = cli.read<Options>("galaxy-trees") catch e { return cli.report(e) }
 
   // A signal cancels the work, which then stops its programs and removes their copies.
