@@ -1,10 +1,7 @@
 # Notes
 
 ## Open questions
-- **Is a clump that passes through a larger one lost, or merged?** Here it's lost only if no clump of the next readable snapshot has `--min-shared` of its particles. So if the finder gives its particles to the host for a while, that's a merger, and the clump starts a new branch when it comes out.
-- **Is one shared particle enough for a link?** The spec gives no threshold, so by default it is.
-- **Should a failed fetch or finder be tried again?** It isn't. The command can't tell a damaged snapshot from a program that ran out of disk or memory, so both are bridged, with the reason in the output and exit code 3. Those trees replace earlier ones, even if the archive went offline after the first snapshot. The run could instead fail once too many are unreadable.
-- **Should a stopped run resume?** It starts over, since particle lists are only kept in memory.
+None.
 
 ## Rules that must always hold
 1. A clump has at most one descendant: the clump that shares the most particles with it, by exact count, in the first snapshot that has a match. A tie goes to the lowest clump number.

@@ -21,13 +21,15 @@ Name the snapshots earliest first. A shell puts snap_10 before snap_2, so check 
 | `--min-shared 1` | How many shared particles a link needs. |
 | `--timeout DURATION` | A time limit, such as `2h`, for each run of the fetcher or the finder. There's none by default. |
 
-A clump's descendant is in the first later snapshot that has a match for it. It's the clump there that shares the most particles, and a tie goes to the lowest clump number.
+A clump's descendant is in the first later snapshot that has a match for it. It's the clump there that shares the most particles, and a tie goes to the lowest clump number. By default, one shared particle makes a link. If your finder gives a clump's particles to a host for a while, the clump merges into that host, and starts a new branch when it comes out.
 
 Your finder may list a subclump's particles in its host too. A particle that's in several clumps of a snapshot counts only for the smallest: the one that lists the fewest different particles, and then the one with the lowest number. That goes for both snapshots of a comparison, and so for `shared` and `--min-shared`. The `particles` column is the clump's mass, and counts all the different particles that were listed for it. A clump that's left with none of its own keeps its row, as a tree by itself.
 
 A snapshot is unreadable if either program fails on it or runs out of time, or if its list is malformed or cut short. The exit code is 0 if all were readable, 3 if the trees were written without some, 1 if the run failed, and 2 for a bad command line, such as a snapshot that's in the scratch folder or is trees.txt.
 
 A list is cut short if it doesn't end with a line feed, even if its last line is a comment. An empty list is a readable snapshot with no clumps. So a list that's cut at a line's end, or to nothing, can't be noticed, and a script around your finder has to pass on the finder's failure in its own exit code. In bash, a pipe needs `set -o pipefail` for that.
+
+Nothing is tried again, and a stopped run starts over. New trees replace the earlier ones however many snapshots were unreadable, short of all. To keep both, give another `--out`.
 
 ## The trees
 The example has a damaged snapshot, so it exits with 3, and writes this to tmp/example/trees.txt:
