@@ -71,8 +71,7 @@ pub fn parse(listing: [u8]) -> Catalog {
   Catalog.new(sizes, members)
 }
 
-// A finder may list a subclump's particles in its host too. Each is kept only for its smallest
-// clump.
+// Keeps each particle only for its smallest clump, since a host may list its subclumps' too.
 fn Catalog.new(sizes: Map<ClumpId, Int>, take members: List<Member>) -> Catalog {
   proved require every member in members { sizes.has(member.clump) }
   proved require every i in 1..members.size { members[i - 1].particle <= members[i].particle }
@@ -80,6 +79,7 @@ fn Catalog.new(sizes: Map<ClumpId, Int>, take members: List<Member>) -> Catalog 
     result.members.has(member) == is_innermost(member, old members, sizes)
   }
 
+  // The list can be large, so it's compacted in place.
   spec listed = members
   var kept = 0
   for at in 0..members.size {
@@ -105,7 +105,6 @@ fn Catalog.new(sizes: Map<ClumpId, Int>, take members: List<Member>) -> Catalog 
   members.truncate(kept)
   prove every member in members { sizes.has(member.clump) }
   clumps = sizes.map((id, particles) => Clump { id, particles })
-  prove every id, _ in sizes { has_clump(clumps, id) }
   Catalog { clumps, members }
 }
 

@@ -75,6 +75,7 @@ pub proof fn identical_lists_never_merge(inputs: Inputs, source: Int, clump: Clu
   require inputs.listings[source] == inputs.listings[link.snapshot]
   claim link.clump == clump
 
+  // A link needs a shared particle, and the clump shares none with any other.
   if inputs.listings[source] is :readable(list) {
     matching.only_overlaps_itself(list.value, clump, link.clump)
   }
