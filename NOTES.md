@@ -11,7 +11,7 @@ None.
 5. Every clump is in exactly one tree, and every link that skips a snapshot is marked with the reason.
 6. A run that fails or is stopped never leaves me partial trees.
 7. A particle counts for just one clump of a snapshot, so identical snapshots never show a merger.
-8. Whole lists in which no particle is in two clumps lose nothing to rule 7: every particle counts, and they're linked about as fast as without it.
+8. For whole lists in which no particle is in two clumps, rule 7 changes no tree and adds next to no time.
 9. A list that stops in the middle of a line is never taken as whole.
 
 ## Other rules

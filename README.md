@@ -57,7 +57,7 @@ On four cores, 300 snapshots with 2 million clumped particles each, and 3.4 mill
 Proved, of the lists that a run has read:
 - Each listed particle counts for exactly one clump of its snapshot: the smallest that lists it, and then the lowest number. Counting the clumps' sizes is only tested.
 - A link between two identical lists leads from a clump to itself, so it's never a merger.
-- A clump's descendant is in the first readable snapshot within the look-ahead that has a match. It's the clump there that shares the most particles, by exact count, and the lowest number wins a tie. A clump has no descendant only if none of those snapshots has a match. src/descent.stet states this rule.
+- A clump's descendant is in the first readable snapshot within the look-ahead that has a match. It's the clump there that shares the most particles, by an exact count of those that count for both, and the lowest number wins a tie. A clump has no descendant only if none of those snapshots has a match. src/descent.stet states this rule.
 - Two finished runs with the same lists, `--look-ahead` and `--min-shared` have the same clumps and links, whichever jobs finished first and however many ran at once. Under `--timeout`, a busy machine can still change which snapshots are readable.
 - Every listed clump is in exactly one tree, once. A tree begins with a clump that has no descendant, and holds just the clumps whose links lead there.
 - The kind of gap that's worked out for a link names each reason that applies, and is none only between neighbors.
@@ -73,7 +73,7 @@ Proved, of the way that it runs:
 Apart from that line feed, these proofs begin with a list's numbers once they've been read, and end with each tree's clumps in memory. They don't follow a job through the workers' queues, and don't rule out a panic or a lack of memory.
 
 Checked at run time:
-- A list's clumps and particles are in order before it's compared.
+- A list's clumps are in order before it's compared.
 - Each result that a worker returns is for a job that's under way. A comparison's is for the right two lists, lost clumps and `--min-shared`.
 - The command itself can write only trees.txt, its lock file and its scratch folder. Your finder and fetcher have your own rights.
 
