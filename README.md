@@ -55,7 +55,7 @@ On four cores, 300 snapshots with 2 million clumped particles each, and 3.4 mill
 
 ## What's proved, and what's tested
 Proved, of the lists that a run has read:
-- Each listed particle counts for exactly one clump of its snapshot: the smallest that lists it, and then the lowest number. Counting the clumps' sizes is only tested.
+- Each listed particle counts for exactly one clump of its snapshot: the smallest that lists it, and then the lowest number. Gathering the clumps' particles and sizes for that choice is only tested.
 - A link between two identical lists leads from a clump to itself, so it's never a merger.
 - A clump's descendant is in the first readable snapshot within the look-ahead that has a match. It's the clump there that shares the most particles, by an exact count of those that count for both, and the lowest number wins a tie. A clump has no descendant only if none of those snapshots has a match. src/descent.stet states this rule.
 - Two finished runs with the same lists, `--look-ahead` and `--min-shared` have the same clumps and links, whichever jobs finished first and however many ran at once. Under `--timeout`, a busy machine can still change which snapshots are readable.
