@@ -4,8 +4,8 @@
 None.
 
 ## Rules that must always hold
-1. A clump has at most one descendant: the clump that shares the most particles with it, by exact count, in the first snapshot that has a match. A tie goes to the lowest clump number.
-2. My trees are the same whichever snapshot or comparison finishes first.
+1. A clump has at most one descendant: the clump that shares the most particles with it, by exact count, in the first snapshot that has a match. A tie goes to the lowest clump number. The one exception is under `--flybys`, where a merger's link moves to its earliest later best match, within the look-ahead, that has no progenitor in the plain links.
+2. My trees and my list of encounters are the same whichever snapshot or comparison finishes first.
 3. A particle list is kept while an unfinished comparison could need it, and no longer.
 4. No more snapshots are on my disk at once than I allowed, and my originals are never touched. The command itself may look up a snapshot's name, but never reads its contents.
 5. Every clump is in exactly one tree, and every link that skips a snapshot is marked with the reason.
@@ -13,6 +13,9 @@ None.
 7. A particle counts for just one clump of a snapshot, so identical snapshots never show a merger.
 8. For whole lists in which no particle is in two clumps, rule 7 changes no tree and adds next to no time.
 9. A list that stops in the middle of a line is never taken as whole.
+10. `--flybys` never raises the number of mergers, and no clump loses its first progenitor to it.
+11. `--encounters` lists each merger of trees.txt exactly once. It prints nothing until trees.txt is in place, and if the list can't be printed whole, the trees stay and the exit code is neither 0 nor 3.
+12. The finder runs once on each snapshot, and `--flybys` and `--encounters` cost a run nothing unless they're given.
 
 ## Other rules
 - A particle that's repeated in a clump counts once.
