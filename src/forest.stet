@@ -259,11 +259,11 @@ fn Forest.roots(self) -> List<Place> {
   roots
 }
 
-data Progenitor { descendant: ClumpId, shared: Int, place: Place }
+pub data Progenitor { descendant: ClumpId, shared: Int, place: Place }
 
 // Lists the links into each snapshot, by descendant and then with the most shared particles first.
 // Ties go to the later progenitor, and then to the lower clump number.
-fn Forest.progenitors_by_snapshot(self) -> List<List<Progenitor>> {
+pub fn Forest.progenitors_by_snapshot(self) -> List<List<Progenitor>> {
   claim @are_progenitors(result)
 
   var progenitors = List.filled(@snapshots.size, List<Progenitor>())
@@ -318,4 +318,18 @@ fn Forest.progenitors_of(self, place: Place, progenitors: [List<Progenitor>]) ->
   }
 
   arrivals[start..end]
+}
+
+// Returns the progenitor that a clump's tree takes first. Each of its others is a merger.
+pub fn Forest.first_progenitor(
+  self,
+  snapshot: Int,
+  clump: ClumpId,
+  progenitors: [List<Progenitor>],
+) -> Place? {
+  proved require @are_progenitors(progenitors)
+
+  arrivals = progenitors[snapshot]
+  first = try arrivals.get(arrivals.partition_point(arrival => arrival.descendant < clump))
+  if first.descendant == clump { first.place } else { none }
 }

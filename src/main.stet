@@ -7,6 +7,7 @@ import sockets
 import tasks
 import ./copies
 import ./descent
+import ./encounters
 import ./finder { Finder }
 import ./matching { MinShared }
 import ./pipeline { Pipeline }
@@ -24,6 +25,7 @@ data Options {
   look_ahead: Limit = 3,      // how many readable snapshots to search for a descendant
   min_shared: MinShared = 1,  // how many shared particles a link needs
   timeout: Timeout?,          // call a snapshot unreadable if a program takes longer on it
+  encounters: Bool,           // print a list of the mergers
 }
 
 Options is cli.Cli {
@@ -129,6 +131,12 @@ fn build_trees(options: Options) -> u8 {
   if unreadable == snapshots.size { fail error.other("no snapshot was readable") }
 
   io.save_with(output, add => report.write(trees, snapshots, add))
+  if options.encounters {
+    io.write_stdout(report.encounter_table(trees, encounters.list(trees))) catch e {
+      fail error.other("wrote the trees, but couldn't print the encounters: {e}")
+    }
+  }
+
   if unreadable == 0 { return 0 }
   io.report(
     exit_some_unreadable,

@@ -45,10 +45,10 @@ test "a merger is followed across an unreadable snapshot and a vanished clump" {
 }
 
 // Runs the command on a snapshot for each listing. The snapshots are named s0, s1 and so on.
-fn build_from(listings: [Str]) -> CommandResult {
+fn build_from(listings: [Str], options: Str = "") -> CommandResult {
   names = List.filled_by(listings.size, number => "s{number}")
   for number, listing in listings { lists(names[number], listing) }
-  build(names.join(" "))
+  build("{options} {names.join(" ")}")
 }
 
 test "a subclump that's listed in its host too leads to itself" {
@@ -107,6 +107,61 @@ test "identical snapshots never show a merger, however their clumps overlap" (
       columns = row.words().list()
       expect columns[5] == columns[2] or columns[5] == "-1"
     }
+  })
+}
+
+// What --encounters prints.
+fn table_of(encounters: [Text]) -> Text {
+  heading = "# kind snapshot clump peak host_snapshot host_clump host_peak shared\n"
+  heading + encounters.map(row => "{row}\n").join("")
+}
+
+// Clump 2 is stripped, falls into clump 1 and comes out again.
+const passage: List<Str> = [
+  "1: 1 2 3 4 5 6 7 8\n2: 11 12 13 14 15\n",
+  "1: 1 2 3 4 5 6 7\n2: 11 12 13\n",
+  "1: 1 2 3 4 5 6 7 11 12 13\n",
+  "1: 1 2 3 4 5 6 7 13\n2: 11 12\n",
+]
+
+test "a merger is listed with both peak masses" {
+  with_tool(() => {
+    result = build_from(passage, "--encounters")
+    expect result.exit_code == 0 and result.stdout == table_of(["merger 1 2 5 2 1 8 3"])
+    expect rows() == [
+      "0 3 1 8 -1 -1 0 -",
+      "0 2 1 10 3 1 8 -",
+      "0 1 1 7 2 1 7 -",
+      "0 0 1 8 1 1 7 -",
+      "0 1 2 3 2 1 3 -",
+      "0 0 2 5 1 2 3 -",
+      "1 3 2 2 -1 -1 0 -",
+    ]
+  })
+}
+
+test "a run that fails prints no encounters" {
+  (finder_code, denied) = each((1, "elsewhere"), (0, "out/trees.txt"))
+  with_tool(() => {
+    Exec.register("fof", Script { steps: [:sleep(10s)], code: finder_code })
+    process = start_command("--finder fof --out out --encounters a b")
+    wait(1s)
+    main_host().edit_disk(disk => disk.denied = [denied])
+    expect process.wait_for_exit(1m) == 1 and process.stdout() == ""
+    main_host().edit_disk(disk => disk.denied = [])
+    expect saved() == "old trees"
+  })
+}
+
+test "if the encounters can't be printed, the trees stay and the run fails" {
+  finder_code = each(0, 1)
+  with_tool(() => {
+    lists("a", "1: 1\n", 10s)
+    Exec.register("fof", Script { code: finder_code }, ["b"])
+    process = start_command("--finder fof --out out --encounters a b")
+    process.close_output()
+    expect process.wait_for_exit(1m) == 1 and rows() == ["0 0 1 1 -1 -1 0 -"]
+    expect process.stderr().contains("wrote the trees, but couldn't print the encounters")
   })
 }
 
@@ -489,10 +544,11 @@ test "a run that's stopped leaves the old trees, and blames no snapshot" {
   })
 }
 
-fn expect_model_trees(universe: Universe, on_disk: Few, comparisons: Few) {
+fn expect_model_trees(universe: Universe, on_disk: Few, comparisons: Few, is_listed: Bool) {
   with_tool(() => {
     var arguments = "--on-disk {on_disk} --comparisons {comparisons}"
     arguments.add(" --look-ahead {universe.look_ahead} --min-shared {universe.min_shared}")
+    if is_listed { arguments.add(" --encounters") }
     for number, sky in universe.skies {
       script = Script {
         steps: [:sleep(1s * Int(sky.seconds)), :stdout(sky.listing())],
@@ -504,22 +560,26 @@ fn expect_model_trees(universe: Universe, on_disk: Few, comparisons: Few) {
     }
 
     has_gaps = universe.skies.any(sky => sky.members is none)
-    expect build(arguments).exit_code == if has_gaps { 3 } else { 0 }
+    result = build(arguments)
+    expect result.exit_code == if has_gaps { 3 } else { 0 }
+    expect result.stdout == if is_listed { table_of(universe.encounters()) } else { "" }
     expect rows() == universe.rows()
   })
 }
 
-test "the trees match a plain model, whichever snapshot finishes first" (
+test "the trees and encounters match a plain model, whichever snapshot finishes first" (
   seed: u64,
   look_ahead: Few,
   min_shared: Few,
   on_disk: Few,
   comparisons: Few,
+  is_listed: Bool,
 ) {
   expect_model_trees(
     Universe { skies: model.random_skies(seed), look_ahead, min_shared },
     on_disk,
     comparisons,
+    is_listed,
   )
 }
 

@@ -110,3 +110,38 @@ pub fn Universe.rows(self) -> List<Text> {
   for tree, (snapshot, clump) in roots { rows.append(@branch(tree, snapshot, clump)) }
   rows
 }
+
+// The one that shares the most, then the latest, and then the one with the lowest number.
+fn Universe.first_progenitor(self, snapshot: Int, clump: Int) -> (Int, Int)? {
+  for shared in reverse 1..@skies[snapshot].particles(clump).size + 1 {
+    for (earlier, other) in @clumps() {
+      if earlier < snapshot and @descendant(earlier, other) == (snapshot, clump, shared) {
+        return (earlier, other)
+      }
+    }
+  }
+
+  none
+}
+
+fn Universe.peak(self, snapshot: Int, clump: Int) -> Int {
+  size = @skies[snapshot].particles(clump).size
+  (earlier, other) = @first_progenitor(snapshot, clump) else return size
+  max(size, @peak(earlier, other))
+}
+
+// Returns the rows that --encounters should print below its heading.
+pub fn Universe.encounters(self) -> List<Text> {
+  var rows = List<((Int, Int, Int, Int), Text)>()
+  for (snapshot, clump) in @clumps() {
+    (later, host, shared) = @descendant(snapshot, clump) else continue
+    first = @first_progenitor(later, host) else panic("a host has a progenitor")
+    if first == (snapshot, clump) { continue }
+
+    row = "merger {snapshot} {clump} {@peak(snapshot, clump)}"
+      + " {later} {host} {@peak(first.0, first.1)} {shared}"
+    rows.push(((later, host, snapshot, clump), row))
+  }
+
+  rows.sorted().map(row => row.1)
+}

@@ -1,5 +1,6 @@
-// The format of trees.txt.
+// The formats of trees.txt and of the list of encounters.
 import printf
+import ./encounters { Encounter }
 import ./forest { Forest, Gap, Place }
 
 const columns = "tree snapshot clump particles descendant_snapshot descendant_clump shared gap"
@@ -37,4 +38,15 @@ table mark(gap: Gap) -> Str {
   :unreadable => "unreadable"
   :vanished   => "vanished"
   :both       => "unreadable+vanished"
+}
+
+pub fn encounter_table(trees: Forest, met: [Encounter]) -> Text {
+  var text = "# kind snapshot clump peak host_snapshot host_clump host_peak shared\n"
+  for Encounter { kind, place, peak, host, host_peak } in met {
+    clump = trees.nodes(place.snapshot)[place.index].clump.id
+    text.add("{kind.name} {place.snapshot} {clump} {peak} ")
+    text.add("{host.snapshot} {host.clump} {host_peak} {host.shared}\n")
+  }
+
+  text
 }
