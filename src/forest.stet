@@ -66,6 +66,13 @@ pub fn Forest.nodes(self, snapshot: Int) -> [Node] {
   if @snapshots[snapshot] is :readable(nodes) { nodes } else { [] }
 }
 
+pub fn Forest.clump(self, snapshot: Int, id: ClumpId) -> Clump {
+  proved require has_node(@snapshots, snapshot, id)
+
+  nodes = @nodes(snapshot)
+  nodes[nodes.partition_point(node => node.clump.id < id)].clump
+}
+
 // Returns the clumps that have no descendant yet.
 pub fn Forest.lost(self, snapshot: Int) -> Set<ClumpId> {
   claim every id: ClumpId {

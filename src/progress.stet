@@ -6,6 +6,7 @@ import ./catalog { Catalog, ClumpId }
 import ./descent {
   Inputs, Listing, has_right_descendant, is_in_reach, is_missing_before, is_saved_as,
 }
+import ./flybys { Sightings }
 import ./forest { Forest, Node, Snapshot }
 import ./matching { Match, MinShared, are_best_matches }
 import ./schedule { Comparison, Limits, Schedule, Stage, has_job_under_way, steps_left }
@@ -36,6 +37,8 @@ pub type Progress {
   pub readonly schedule: Schedule,
   pub readonly trees: Forest,
   pub readonly min_shared: MinShared,
+  pub readonly follows_flybys: Bool,
+  pub readonly sightings: Sightings,
   // Every list that has come in, including those that the schedule has dropped.
   pub readonly listings: ProofOnly<List<Listing>>,
 }
@@ -84,11 +87,18 @@ spec fn is_right_so_far(inputs: Inputs, source: Int, stage: Stage, node: Node) -
   }
 }
 
-pub fn Progress.new(snapshots: Size, limits: Limits, min_shared: MinShared) -> Progress {
+pub fn Progress.new(
+  snapshots: Size,
+  limits: Limits,
+  min_shared: MinShared,
+  follows_flybys: Bool = false,
+) -> Progress {
   Progress {
     schedule: Schedule.new(snapshots, limits),
     trees: Forest.new(snapshots),
     min_shared,
+    follows_flybys,
+    sightings: Map(),
     listings: proof_only(range_list(0, snapshots).map(_ => Listing.pending)),
   }
 }
@@ -117,7 +127,7 @@ pub fn Progress.next_job(edit self) -> Job? {
 
   proof schedule.is_never_stuck(@schedule)
   if @schedule.start_comparison() is some(comparison) {
-    sought = @trees.lost(comparison.source)
+    sought = @sought(comparison.source)
     return :compare(Question { comparison, sought, min_shared: @min_shared })
   }
 
@@ -148,12 +158,29 @@ pub fn Progress.record(edit self, outcome: Outcome) {
     }
     :compared(answer) => {
       Comparison { source, target, .. } = answer.question.comparison
+      followed = @followed(source)
+      if not followed.is_empty() {
+        @sightings[(source, target)] = Map.of(followed, id => (id, answer.matches.get(id)))
+      }
+
       @trees.link(source, target, answer.matches)
-      has_lost = not @trees.lost(source).is_empty()
-      @schedule.finish_comparison(source, has_lost)
-      proof answer_keeps_right(old self, answer, has_lost, @schedule.stages, @trees)
+      is_seeking = not @sought(source).is_empty()
+      @schedule.finish_comparison(source, is_seeking)
+      proof answer_keeps_right(old self, answer, is_seeking, @schedule.stages, @trees)
     }
   }
+}
+
+// Returns the clumps that a search looks for in its next snapshot.
+fn Progress.sought(self, source: Int) -> Set<ClumpId> {
+  var sought = @trees.lost(source)
+  sought.extend(@followed(source))
+  sought
+}
+
+// Returns the clumps that are still looked for, though they have a descendant.
+fn Progress.followed(self, source: Int) -> List<ClumpId> {
+  if @follows_flybys { flybys.possible_mergers(@trees, source, @min_shared) } else { [] }
 }
 
 fn Progress.is_waiting_for(self, outcome: Outcome) -> Bool {
@@ -161,7 +188,7 @@ fn Progress.is_waiting_for(self, outcome: Outcome) -> Bool {
     :found(snapshot, _) | :unreadable(snapshot, _) =>
       @schedule.stages.get(snapshot) is some(:finding)
     :compared(Answer { question, .. }) => @schedule.is_running(question.comparison)
-      and question.sought == @trees.lost(question.comparison.source)
+      and question.sought == @sought(question.comparison.source)
       and question.min_shared == @min_shared
   }
 }

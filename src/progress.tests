@@ -60,3 +60,38 @@ test "only the answer to a question that's open is accepted" {
   progress.record(:compared(asked.answer()))
   expect not progress.is_waiting_for(:compared(asked.answer()))
 }
+
+// Runs one job at a time, and shows each comparison as "SOURCE>TARGET SOUGHT".
+fn questions(listings: [Str], min_shared: MinShared, follows_flybys: Bool) -> List<Text> {
+  limits = Limits { finders: 1, comparisons: 1, look_ahead: 2 }
+  var progress = Progress.new(listings.size, limits, min_shared, follows_flybys)
+  var asked = List<Text>()
+  while progress.next_job() is some(job) {
+    match job {
+      :find(at) => progress.record(:found(at, Frozen.of(catalog.parse(listings[at]))))
+      :compare(question) => {
+        Comparison { source, target, .. } = question.comparison
+        asked.push("{source}>{target} {question.sought.keys()}")
+        progress.record(:compared(question.answer()))
+      }
+    }
+  }
+
+  expect progress.schedule.is_done() and progress.schedule.lists.all(list => list is none)
+  asked
+}
+
+test "a linked clump is only followed for flybys, if it may be a merger, and up to the look-ahead" {
+  joined = "1: 1 2 3 4 5\n"
+  listings = ["1: 1 2 3\n2: 4 5\n", joined, joined, joined]
+  expect questions(listings, 1, follows_flybys: false) == ["0>1 [1, 2]", "1>2 [1]", "2>3 [1]"]
+  expect questions(listings, 1, follows_flybys: true)
+    == ["0>1 [1, 2]", "0>2 [2]", "1>2 [1]", "2>3 [1]"]
+}
+
+test "a clump that gives its host most of its particles is followed if a rival could share as many" {
+  // Clump 1 shares three of five. A rival could have the other two, and one of those three.
+  listings = ["1: 1 2 3\n", "1: 1 2 3 4 5\n", ""]
+  expect questions(listings, 2, follows_flybys: true) == ["0>1 [1]", "0>2 [1]", "1>2 [1]"]
+  expect questions(listings, 1, follows_flybys: true) == ["0>1 [1]", "1>2 [1]"]
+}

@@ -233,10 +233,10 @@ pub fn Schedule.is_running(self, comparison: Comparison) -> Bool {
     and @lists[target] == later
 }
 
-// `has_lost` says whether some of the source's clumps still have no descendant.
-pub fn Schedule.finish_comparison(edit self, source: Int, has_lost: Bool) {
-  // Lost clumps are only given up at the end of the look-ahead, or of the readable snapshots.
-  claim if has_lost and @stages[source] is :linked and (old @stages)[source] is :comparing(last) {
+// `is_seeking` says whether some of the source's clumps are still lost, or being followed.
+pub fn Schedule.finish_comparison(edit self, source: Int, is_seeking: Bool) {
+  // Sought clumps are only given up at the end of the look-ahead, or of the readable snapshots.
+  claim if is_seeking and @stages[source] is :linked and (old @stages)[source] is :comparing(last) {
     tries_before(old @stages, source, last + 1) >= @limits.look_ahead
       or every later in last + 1..@stages.size { @stages[later] is :unreadable }
   }
@@ -244,7 +244,7 @@ pub fn Schedule.finish_comparison(edit self, source: Int, has_lost: Bool) {
   claim steps_left(@stages) < steps_left(old @stages)
   claim @limits == old @limits and has_only_dropped(old @lists, @lists)
   claim (old @stages)[source] is :comparing(last) and {
-    goes_on = has_lost and tries_before(old @stages, source, last + 1) < @limits.look_ahead
+    goes_on = is_seeking and tries_before(old @stages, source, last + 1) < @limits.look_ahead
     has_settled(
       (old @stages).with_item_at(source, if goes_on { :searching(last + 1) } else { :linked }),
       @stages,
@@ -252,7 +252,7 @@ pub fn Schedule.finish_comparison(edit self, source: Int, has_lost: Bool) {
   }
 
   :comparing(target) = @stages[source] else panic("only a running comparison can finish")
-  goes_on = has_lost and readable_between(@stages, source, target + 1) < @limits.look_ahead
+  goes_on = is_seeking and readable_between(@stages, source, target + 1) < @limits.look_ahead
   @stages[source] = if goes_on { :searching(target + 1) } else { :linked }
   settle(edit @stages, edit @lists, @limits.look_ahead)
 }

@@ -13,11 +13,11 @@ fn Schedule.deliver(edit self, snapshots: [Int]) {
 }
 
 // Runs every comparison that can run, and shows each as "SOURCE>TARGET".
-fn Schedule.compare_all(edit self, has_lost: Bool) -> Text {
+fn Schedule.compare_all(edit self, is_seeking: Bool) -> Text {
   var done = List<Text>()
   while @start_comparison() is some(comparison) {
     done.push("{comparison.source}>{comparison.target}")
-    @finish_comparison(comparison.source, has_lost)
+    @finish_comparison(comparison.source, is_seeking)
   }
 
   done.join(" ")
@@ -30,22 +30,22 @@ fn Schedule.held(self) -> List<Int> {
 test "neighbors are compared while an earlier snapshot is still with the finder" {
   var schedule = started(6, look_ahead: 2)
   schedule.deliver([1, 2, 3, 4, 5])
-  expect schedule.compare_all(has_lost: false) == "1>2 2>3 3>4 4>5"
+  expect schedule.compare_all(is_seeking: false) == "1>2 2>3 3>4 4>5"
   expect schedule.held() == [1, 2]
 
   schedule.deliver([0])
-  expect schedule.compare_all(has_lost: false) == "0>1"
+  expect schedule.compare_all(is_seeking: false) == "0>1"
   expect schedule.held().is_empty() and schedule.is_done()
 }
 
 test "a search waits for a slow snapshot, and bridges it if it's unreadable" {
   var schedule = started(4, look_ahead: 1)
   schedule.deliver([0, 2, 3])
-  expect schedule.compare_all(has_lost: true) == "2>3"
+  expect schedule.compare_all(is_seeking: true) == "2>3"
   expect schedule.held() == [0, 2]
 
   schedule.finish_finder(1, none)
-  expect schedule.compare_all(has_lost: true) == "0>2" and schedule.is_done()
+  expect schedule.compare_all(is_seeking: true) == "0>2" and schedule.is_done()
 }
 
 test "finders wait while comparisons are behind" {

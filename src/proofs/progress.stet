@@ -95,11 +95,11 @@ proof fn reach_is_counted_alike(progress: Progress, source: Int, target: Int) {
       < progress.schedule.limits.look_ahead)
 }
 
-// A search only ends early if no clump is lost, or no later snapshot is in reach.
+// A search only ends early if no clump is sought, or no later snapshot is in reach.
 proof fn answer_keeps_right(
   before: Progress,
   answer: Answer,
-  has_lost: Bool,
+  is_seeking: Bool,
   stages: [Stage],
   trees: Forest,
 ) {
@@ -116,14 +116,14 @@ proof fn answer_keeps_right(
   require before.trees.snapshots[source] is :readable(was)
     and trees.snapshots[source] is :readable(now)
     and now.size == was.size
-    and (has_lost or every node in now { node.descendant is not none })
+    and (is_seeking or every node in now { node.descendant is not none })
     and every index, node in was {
       (node.descendant is not none or answer.question.sought.has(node.clump.id))
         and forest.is_linked_as_matched(node, now[index], target, answer.matches)
     }
 
   spec tries = schedule.tries_before(before.schedule.stages, source, target + 1)
-  spec stage = if has_lost and tries < inputs.look_ahead {
+  spec stage = if is_seeking and tries < inputs.look_ahead {
     Stage.searching(target + 1)
   } else {
     :linked
