@@ -1,6 +1,6 @@
 // Follows a clump that seems to merge, in case it comes out again.
 import ./catalog { ClumpId }
-import ./forest { Forest }
+import ./forest { Forest, Link, Move, Moves, Place, Progenitor }
 import ./matching { Match, MinShared }
 
 // For each pair of snapshots that was compared, the best match of each clump that was followed.
@@ -17,4 +17,54 @@ pub fn possible_mergers(trees: Forest, source: Int, min_shared: MinShared) -> Li
     rest = trees.clump(link.snapshot, link.clump).particles - link.shared
     if link.shared - min_shared < rest { node.clump.id } else { none }
   })
+}
+
+// Returns a move for each merger in the plain links that comes out again. Each is decided on the
+// plain links alone, so no move affects another.
+pub fn find_moves(plain: Forest, sightings: Sightings, look_ahead: Int) -> Moves {
+  progenitors = plain.progenitors_by_snapshot()
+  var moves = Map<Place, Move>()
+  for snapshot in 0..plain.snapshots.size {
+    for index in 0..plain.nodes(snapshot).size {
+      place = Place { snapshot, index }
+      if find_move(plain, progenitors, sightings, look_ahead, place) is some(move) {
+        moves[place] = move
+      }
+    }
+  }
+
+  moves
+}
+
+fn find_move(
+  plain: Forest,
+  progenitors: [List<Progenitor>],
+  sightings: Sightings,
+  look_ahead: Int,
+  place: Place,
+) -> Move? {
+  node = plain.nodes(place.snapshot)[place.index]
+  host = try node.descendant
+  if plain.first_progenitor(host.snapshot, host.clump, progenitors) == place { return none }
+
+  var passed_over: List<Int> = [host.snapshot]
+  var tries =
+    plain.snapshots[place.snapshot + 1..host.snapshot + 1].count(each => each is :readable(_))
+  for target in host.snapshot + 1..plain.snapshots.size {
+    if tries >= look_ahead { break }
+    if plain.snapshots[target] is not :readable(_) { continue }
+
+    tries += 1
+    sighting = sightings.get((place.snapshot, target))?.get(node.clump.id)
+      else panic("every merger is followed to the end of its look-ahead")
+    best = sighting else continue
+    if plain.first_progenitor(target, best.clump, progenitors) is none {
+      exit = Link { snapshot: target, clump: best.clump, shared: best.shared }
+      return Move { host, exit, passed_over }
+    }
+
+    passed_over.push(target)
+  }
+
+  none
 }

@@ -124,29 +124,49 @@ pub spec fn is_linked_as_matched(
   }
 }
 
-// Why a link skips snapshots. `vanished` means that a readable one had no match for the clump.
-pub type Gap = direct | unreadable | vanished | both
+// A link that led to `host` now leads to `exit`. The snapshots in `passed_over` had a match too.
+pub data Move { host: Link, exit: Link, passed_over: List<Int> }
+pub type Moves = Map<Place, Move>
 
-pub fn Forest.gap(self, source: Int, target: Int) -> Gap {
+pub fn Forest.move_links(edit self, moves: Moves) {
+  for place, move in moves {
+    :readable(nodes) = edit @snapshots[place.snapshot] else panic("only a clump has a link")
+    nodes[place.index].descendant = move.exit
+  }
+}
+
+// Why a link skips snapshots.
+pub data Gap {
+  is_unreadable: Bool,
+  is_vanished: Bool,  // A readable one had no match for the clump.
+  is_hidden: Bool,    // One had a match, which was passed over.
+}
+
+pub fn Forest.gap(self, source: Int, target: Int, passed_over: [Int]) -> Gap {
   require 0 <= source < target < @snapshots.size
 
   // Every link that skips a snapshot is marked, with each reason that applies.
-  claim (result is :direct) == (target == source + 1)
-  claim (result is :unreadable | :both)
-    == any at in source + 1..target { @snapshots[at] is :unreadable(_) }
-  claim (result is :vanished | :both)
-    == any at in source + 1..target { @snapshots[at] is not :unreadable(_) }
-
-  skipped = @snapshots[source + 1..target]
-  match (
-    skipped.any(each => each is :unreadable(_)),
-    skipped.any(each => each is not :unreadable(_)),
-  ) {
-    (false, false) => :direct
-    (true, false) => :unreadable
-    (false, true) => :vanished
-    (true, true) => :both
+  claim (result.is_unreadable or result.is_vanished or result.is_hidden) == (target > source + 1)
+  claim result.is_unreadable == any at in source + 1..target { @snapshots[at] is :unreadable(_) }
+  claim result.is_vanished == any at in source + 1..target {
+    @snapshots[at] is not :unreadable(_) and not passed_over.has(at)
   }
+
+  claim result.is_hidden
+    == any at in source + 1..target { @snapshots[at] is not :unreadable(_) and passed_over.has(at) }
+
+  var gap = Gap { is_unreadable: false, is_vanished: false, is_hidden: false }
+  for at in source + 1..target {
+    if @snapshots[at] is :unreadable(_) {
+      gap.is_unreadable = true
+    } else if passed_over.has(at) {
+      gap.is_hidden = true
+    } else {
+      gap.is_vanished = true
+    }
+  }
+
+  gap
 }
 
 spec fn Forest.node_at(self, place: Place) -> Node? {

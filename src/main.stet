@@ -25,6 +25,7 @@ data Options {
   look_ahead: Limit = 3,      // how many readable snapshots to search for a descendant
   min_shared: MinShared = 1,  // how many shared particles a link needs
   timeout: Timeout?,          // call a snapshot unreadable if a program takes longer on it
+  flybys: Bool,               // follow a merger that comes out of its host again
   encounters: Bool,           // print a list of the mergers
 }
 
@@ -64,9 +65,9 @@ const exit_some_unreadable: u8 = 3
 
 fn build_trees(options: Options) -> u8 {
   // Only the trees of a whole run are written, and they're right for the options that were given.
-  claim before report.write(written, names, _) {
+  claim before report.write(written, _, names, _) {
     any Pipeline.run(_) returned progress {
-      descent.are_right_trees(progress.inputs(), written)
+      (options.flybys or descent.are_right_trees(progress.inputs(), written))
         and progress.schedule.limits.look_ahead == options.look_ahead
         and progress.min_shared == options.min_shared
         and names == options.snapshot_names()
@@ -113,7 +114,7 @@ fn build_trees(options: Options) -> u8 {
   // Copies that a killed run left behind would be on top of this run's limit.
   copies.remove(scratch)
 
-  trees = Pipeline {
+  (trees, moves) = Pipeline {
     snapshots,
     finder: Finder {
       program: options.finder,
@@ -123,14 +124,15 @@ fn build_trees(options: Options) -> u8 {
     },
     limits: Limits { finders: on_disk, comparisons, look_ahead },
     min_shared,
-  }.run().trees
+    follows_flybys: options.flybys,
+  }.run().finish()
 
   copies.remove(scratch)
 
   unreadable = trees.snapshots.count(snapshot => snapshot is :unreadable(_))
   if unreadable == snapshots.size { fail error.other("no snapshot was readable") }
 
-  io.save_with(output, add => report.write(trees, snapshots, add))
+  io.save_with(output, add => report.write(trees, moves, snapshots, add))
   if options.encounters {
     io.write_stdout(report.encounter_table(trees, encounters.list(trees))) catch e {
       fail error.other("wrote the trees, but couldn't print the encounters: {e}")

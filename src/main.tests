@@ -140,6 +140,86 @@ test "a merger is listed with both peak masses" {
   })
 }
 
+test "a link that's moved is marked with each reason for its gap" {
+  with_tool(() => {
+    lists("a", "1: 1 2 3 4\n2: 11 12\n")
+    Exec.register("fof", Script { code: 1 }, ["b"])
+    lists("c", "1: 1 2 3 4\n")
+    lists("d", "1: 1 2 3 4 11 12\n")
+    lists("e", "1: 1 2 3 4\n2: 11 12\n")
+    result = build("--flybys a b c d e")
+    expect result.exit_code == 3 and result.stdout == "" and Exec.calls.size == 5
+    expect rows() == [
+      "0 4 1 4 -1 -1 0 -",
+      "0 3 1 6 4 1 4 -",
+      "0 2 1 4 3 1 4 -",
+      "0 0 1 4 2 1 4 unreadable",
+      "1 4 2 2 -1 -1 0 -",
+      "1 0 2 2 4 2 2 unreadable+vanished+hidden",
+    ]
+
+    // The clump may also vanish, or be passed over a second time, after it has met its host.
+    for (between, gap) in [("b", "unreadable+hidden"), ("c", "vanished+hidden"), ("d", "hidden")] {
+      _ = build("--flybys a d {between} e")
+      expect rows().last() == "1 0 2 2 3 2 2 {gap}"
+    }
+  })
+}
+
+test "a clump stays a merger if it leaves most of itself in the host, or comes out too late" {
+  with_tool(() => {
+    result = build_from(
+      [
+        "1: 1 2 3 4 5\n2: 11 12\n3: 21 22 23\n",
+        "1: 1 2 3 4 5 11 12 21 22 23\n",
+        "1: 1 2 3 4 5 11 21 22 23\n2: 12\n",
+        "1: 1 2 3 4 5 11\n2: 12\n3: 21 22 23\n",
+      ],
+      "--flybys --encounters --look-ahead 2",
+    )
+    expect result.exit_code == 0
+    expect result.stdout == table_of(["merger 0 2 2 1 1 5 2", "merger 0 3 3 1 1 5 3"])
+    expect rows() == [
+      "0 3 1 6 -1 -1 0 -",
+      "0 2 1 9 3 1 6 -",
+      "0 1 1 10 2 1 9 -",
+      "0 0 1 5 1 1 5 -",
+      "0 0 3 3 1 1 3 -",
+      "0 0 2 2 1 1 2 -",
+      "1 3 2 1 -1 -1 0 -",
+      "1 2 2 1 3 2 1 -",
+      "2 3 3 3 -1 -1 0 -",
+    ]
+  })
+}
+
+test "a clump stays a merger if it comes out as one that has a progenitor" {
+  with_tool(() => {
+    result = build_from(
+      ["1: 1 2 3 4\n2: 11 12 13\n", "1: 1 2 3 4 11 12 13\n", "1: 1 2\n2: 11 12 13\n"],
+      "--flybys --encounters",
+    )
+    expect result.exit_code == 0 and result.stdout == table_of(["merger 0 2 3 1 1 4 3"])
+    expect rows() == [
+      "0 2 1 2 -1 -1 0 -",
+      "1 2 2 3 -1 -1 0 -",
+      "1 1 1 7 2 2 3 -",
+      "1 0 1 4 1 1 4 -",
+      "1 0 2 3 1 1 3 -",
+    ]
+  })
+}
+
+test "a subclump that stays in its host is no encounter, and the heading is still printed" {
+  with_tool(() => {
+    nested = "1: 1 2 3 4 5 6 11 12\n2: 11 12\n"
+    result = build_from([nested, nested], "--flybys --encounters")
+    expect result.exit_code == 0 and result.stdout == table_of([])
+    expect rows()
+      == ["0 1 1 8 -1 -1 0 -", "0 0 1 8 1 1 6 -", "1 1 2 2 -1 -1 0 -", "1 0 2 2 1 2 2 -"]
+  })
+}
+
 test "a run that fails prints no encounters" {
   (finder_code, denied) = each((1, "elsewhere"), (0, "out/trees.txt"))
   with_tool(() => {
@@ -548,6 +628,7 @@ fn expect_model_trees(universe: Universe, on_disk: Few, comparisons: Few, is_lis
   with_tool(() => {
     var arguments = "--on-disk {on_disk} --comparisons {comparisons}"
     arguments.add(" --look-ahead {universe.look_ahead} --min-shared {universe.min_shared}")
+    if universe.flybys { arguments.add(" --flybys") }
     if is_listed { arguments.add(" --encounters") }
     for number, sky in universe.skies {
       script = Script {
@@ -573,10 +654,11 @@ test "the trees and encounters match a plain model, whichever snapshot finishes 
   min_shared: Few,
   on_disk: Few,
   comparisons: Few,
+  flybys: Bool,
   is_listed: Bool,
 ) {
   expect_model_trees(
-    Universe { skies: model.random_skies(seed), look_ahead, min_shared },
+    Universe { skies: model.random_skies(seed), look_ahead, min_shared, flybys },
     on_disk,
     comparisons,
     is_listed,

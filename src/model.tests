@@ -47,34 +47,67 @@ pub fn random_skies(seed: u64) -> List<Sky> {
   })
 }
 
-pub data Universe { skies: List<Sky>, look_ahead: Few, min_shared: Few }
+pub data Universe { skies: List<Sky>, look_ahead: Few, min_shared: Few, flybys: Bool = false }
 
-// Returns the descendant's snapshot and clump, and the count of shared particles.
-fn Universe.descendant(self, snapshot: Int, clump: Int) -> (Int, Int, Int)? {
+// Returns the best match in each snapshot within the look-ahead that has one: its snapshot and
+// clump, and the count of shared particles.
+fn Universe.matches(self, snapshot: Int, clump: Int) -> List<(Int, Int, Int)> {
   particles = @skies[snapshot].own_particles(clump)
-  var tries = 0
+  var found = List<(Int, Int, Int)>(), tries = 0
   for later, sky in @skies {
     if later <= snapshot or sky.members is none or tries == @look_ahead { continue }
     tries += 1
-    for shared in reverse @min_shared..particles.size + 1 {
-      for other in sky.clumps() {
-        if sky.own_particles(other).intersection(particles).size == shared {
-          return (later, other, shared)
-        }
-      }
-    }
+    counts =
+      sky.clumps().map(other => (other, sky.own_particles(other).intersection(particles).size))
+    (other, shared) = counts.min_by(count => (-count.1, count.0)) else continue
+    if shared >= @min_shared { found.push((later, other, shared)) }
   }
 
-  none
+  found
 }
 
-fn Universe.link_columns(self, snapshot: Int, clump: Int) -> Text {
-  (later, other, shared) = @descendant(snapshot, clump) else return "-1 -1 0 -"
+// Each clump's snapshot and number, with its link if it has one.
+type Links = Map<(Int, Int), (Int, Int, Int)>
+
+fn Universe.plain_links(self) -> Links {
+  var links = Map<(Int, Int), (Int, Int, Int)>()
+  for (snapshot, clump) in @clumps() {
+    if @matches(snapshot, clump).first() is some(link) { links[(snapshot, clump)] = link }
+  }
+
+  links
+}
+
+fn Universe.links(self) -> Links {
+  plain = @plain_links()
+  if not @flybys { return plain }
+
+  var links = copy plain
+  for (snapshot, clump), (later, host, _) in plain {
+    if first_progenitor(plain, later, host) == (snapshot, clump) { continue }
+    exits =
+      @matches(snapshot, clump)[1..].filter(exit => first_progenitor(plain, exit.0, exit.1) is none)
+    if exits.first() is some(exit) { links[(snapshot, clump)] = exit }
+  }
+
+  links
+}
+
+// The one that shares the most, then the latest, and then the one with the lowest number.
+fn first_progenitor(links: Links, snapshot: Int, clump: Int) -> (Int, Int)? {
+  progenitors = links.keys().filter(from => links[from].0 == snapshot and links[from].1 == clump)
+  progenitors.min_by(from => (-links[from].2, -from.0, from.1))
+}
+
+fn Universe.link_columns(self, links: Links, snapshot: Int, clump: Int) -> Text {
+  (later, other, shared) = links.get((snapshot, clump)) else return "-1 -1 0 -"
   skipped = @skies[snapshot + 1..later]
   var marks = List<Text>()
   if skipped.is_empty() { marks.push("-") }
   if skipped.any(sky => sky.members is none) { marks.push("unreadable") }
-  if skipped.any(sky => sky.members is not none) { marks.push("vanished") }
+  passed_over = @matches(snapshot, clump).count(found => found.0 < later)
+  if skipped.count(sky => sky.members is not none) > passed_over { marks.push("vanished") }
+  if passed_over > 0 { marks.push("hidden") }
   "{later} {other} {shared} {marks.join("+")}"
 }
 
@@ -89,13 +122,15 @@ fn Universe.clumps(self) -> List<(Int, Int)> {
 }
 
 // Returns a clump's row, and then the branch of each progenitor, from the most shared to the least.
-fn Universe.branch(self, tree: Int, snapshot: Int, clump: Int) -> List<Text> {
+fn Universe.branch(self, links: Links, tree: Int, snapshot: Int, clump: Int) -> List<Text> {
   size = @skies[snapshot].particles(clump).size
-  var rows: List<Text> = ["{tree} {snapshot} {clump} {size} {@link_columns(snapshot, clump)}"]
+  var rows: List<Text> = [
+    "{tree} {snapshot} {clump} {size} {@link_columns(links, snapshot, clump)}",
+  ]
   for shared in reverse 1..size + 1 {
     for (earlier, other) in @clumps() {
-      if earlier < snapshot and @descendant(earlier, other) == (snapshot, clump, shared) {
-        rows.append(@branch(tree, earlier, other))
+      if links.get((earlier, other)) == (snapshot, clump, shared) {
+        rows.append(@branch(links, tree, earlier, other))
       }
     }
   }
@@ -105,41 +140,29 @@ fn Universe.branch(self, tree: Int, snapshot: Int, clump: Int) -> List<Text> {
 
 // Returns a row for each clump, in the order that they should be written.
 pub fn Universe.rows(self) -> List<Text> {
-  roots = @clumps().filter(((snapshot, clump)) => @descendant(snapshot, clump) is none)
+  links = @links()
+  roots = @clumps().filter(clump => not links.has(clump))
   var rows = List<Text>()
-  for tree, (snapshot, clump) in roots { rows.append(@branch(tree, snapshot, clump)) }
+  for tree, (snapshot, clump) in roots { rows.append(@branch(links, tree, snapshot, clump)) }
   rows
 }
 
-// The one that shares the most, then the latest, and then the one with the lowest number.
-fn Universe.first_progenitor(self, snapshot: Int, clump: Int) -> (Int, Int)? {
-  for shared in reverse 1..@skies[snapshot].particles(clump).size + 1 {
-    for (earlier, other) in @clumps() {
-      if earlier < snapshot and @descendant(earlier, other) == (snapshot, clump, shared) {
-        return (earlier, other)
-      }
-    }
-  }
-
-  none
-}
-
-fn Universe.peak(self, snapshot: Int, clump: Int) -> Int {
+fn Universe.peak(self, links: Links, snapshot: Int, clump: Int) -> Int {
   size = @skies[snapshot].particles(clump).size
-  (earlier, other) = @first_progenitor(snapshot, clump) else return size
-  max(size, @peak(earlier, other))
+  (earlier, other) = first_progenitor(links, snapshot, clump) else return size
+  max(size, @peak(links, earlier, other))
 }
 
 // Returns the rows that --encounters should print below its heading.
 pub fn Universe.encounters(self) -> List<Text> {
+  links = @links()
   var rows = List<((Int, Int, Int, Int), Text)>()
-  for (snapshot, clump) in @clumps() {
-    (later, host, shared) = @descendant(snapshot, clump) else continue
-    first = @first_progenitor(later, host) else panic("a host has a progenitor")
+  for (snapshot, clump), (later, host, shared) in links {
+    first = first_progenitor(links, later, host) else panic("a host has a progenitor")
     if first == (snapshot, clump) { continue }
 
-    row = "merger {snapshot} {clump} {@peak(snapshot, clump)}"
-      + " {later} {host} {@peak(first.0, first.1)} {shared}"
+    row = "merger {snapshot} {clump} {@peak(links, snapshot, clump)}"
+      + " {later} {host} {@peak(links, first.0, first.1)} {shared}"
     rows.push(((later, host, snapshot, clump), row))
   }
 

@@ -10,7 +10,13 @@ import ./matching { MinShared }
 import ./progress { Job, Outcome, Progress }
 import ./schedule { Limits }
 
-pub data Pipeline { snapshots: List<Text>, finder: Finder, limits: Limits, min_shared: MinShared }
+pub data Pipeline {
+  snapshots: List<Text>,
+  finder: Finder,
+  limits: Limits,
+  min_shared: MinShared,
+  follows_flybys: Bool,
+}
 
 pub fn Pipeline.run(self) -> Progress {
   claim if succeeds { result.schedule.is_done() and @is_followed_by(result) }
@@ -18,7 +24,7 @@ pub fn Pipeline.run(self) -> Progress {
   // A snapshot has one job at a time. With a worker for each job that may run, no queue fills up.
   count = @snapshots.size
   workers = min(@limits.finders, count) + min(@limits.comparisons, count)
-  var progress = Progress.new(count, @limits, @min_shared)
+  var progress = Progress.new(count, @limits, @min_shared, @follows_flybys)
 
   queue.Queue<Job>.new(workers).with_handle(jobs => {
     queue.Queue<Outcome>.new(workers).with_handle(outcomes => {
@@ -55,6 +61,7 @@ pub spec fn Pipeline.is_followed_by(self, progress: Progress) -> Bool {
   progress.listings.size == @snapshots.size
     and progress.schedule.limits == @limits
     and progress.min_shared == @min_shared
+    and progress.follows_flybys == @follows_flybys
 }
 
 fn Pipeline.perform(self, job: Job) -> Outcome {

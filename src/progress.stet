@@ -7,7 +7,7 @@ import ./descent {
   Inputs, Listing, has_right_descendant, is_in_reach, is_missing_before, is_saved_as,
 }
 import ./flybys { Sightings }
-import ./forest { Forest, Node, Snapshot }
+import ./forest { Forest, Moves, Node, Snapshot }
 import ./matching { Match, MinShared, are_best_matches }
 import ./schedule { Comparison, Limits, Schedule, Stage, has_job_under_way, steps_left }
 
@@ -169,6 +169,17 @@ pub fn Progress.record(edit self, outcome: Outcome) {
       proof answer_keeps_right(old self, answer, is_seeking, @schedule.stages, @trees)
     }
   }
+}
+
+// Returns the final trees, and the links that were moved in them.
+pub fn Progress.finish(take self) -> (Forest, Moves) {
+  require @schedule.is_done()
+
+  if not @follows_flybys { return (@trees, Map()) }
+  moves = flybys.find_moves(@trees, @sightings, @schedule.limits.look_ahead)
+  var trees = @trees
+  trees.move_links(moves)
+  (trees, moves)
 }
 
 // Returns the clumps that a search looks for in its next snapshot.

@@ -21,17 +21,20 @@ test "jobs that finish in any order lead to the model's trees" (
   finders: Few,
   comparisons: Few,
 ) {
-  universe = Universe { skies: model.random_skies(seed), look_ahead, min_shared }
+  flybys = each(false, true)
+  universe = Universe { skies: model.random_skies(seed), look_ahead, min_shared, flybys }
   count = universe.skies.size
-  var progress = Progress.new(count, Limits { finders, comparisons, look_ahead }, min_shared)
+  var progress =
+    Progress.new(count, Limits { finders, comparisons, look_ahead }, min_shared, flybys)
   var running = List<Job>()
   while not progress.schedule.is_done() {
     while progress.next_job() is some(job) { running.push(job) }
     progress.record(perform(running.remove(Sim.below(running.size)), universe))
   }
 
+  (trees, moves) = progress.finish()
   var rows = List<Text>()
-  report.write(progress.trees, List<Text>.filled(count, "s"), line => {
+  report.write(trees, moves, List<Text>.filled(count, "s"), line => {
     if not line.starts_with("#") { rows.push(line.trim().utf8_lossy()) }
   })
 

@@ -1,12 +1,12 @@
 // The formats of trees.txt and of the list of encounters.
 import printf
 import ./encounters { Encounter }
-import ./forest { Forest, Gap, Place }
+import ./forest { Forest, Gap, Moves, Place }
 
 const columns = "tree snapshot clump particles descendant_snapshot descendant_clump shared gap"
 
 // Passes the file to `add`, a line at a time. `names` has each snapshot's name.
-pub fn write<E>(trees: Forest, names: [Text], add: fn([u8]) fails E) {
+pub fn write<E>(trees: Forest, moves: Moves, names: [Text], add: fn([u8]) fails E) {
   require names.size == trees.snapshots.size
 
   add("# {columns}\n")
@@ -21,23 +21,29 @@ pub fn write<E>(trees: Forest, names: [Text], add: fn([u8]) fails E) {
   }
 
   for tree, places in trees.places_by_tree() {
-    for place in places { add(row(trees, tree, place)) }
+    for place in places { add(row(trees, moves, tree, place)) }
   }
 }
 
-fn row(trees: Forest, tree: Int, place: Place) -> Text {
+fn row(trees: Forest, moves: Moves, tree: Int, place: Place) -> Text {
   node = trees.nodes(place.snapshot)[place.index]
   start = "{tree} {place.snapshot} {node.clump.id} {node.clump.particles}"
   link = node.descendant else return "{start} -1 -1 0 -\n"
-  gap = trees.gap(place.snapshot, link.snapshot)
-  "{start} {link.snapshot} {link.clump} {link.shared} {mark(gap)}\n"
+  passed_over: [Int] = if moves.get(place) is some(move) { move.passed_over } else { [] }
+  Gap { is_unreadable, is_vanished, is_hidden } =
+    trees.gap(place.snapshot, link.snapshot, passed_over)
+  "{start} {link.snapshot} {link.clump} {link.shared} {mark(is_unreadable, is_vanished, is_hidden)}\n"
 }
 
-table mark(gap: Gap) -> Str {
-  :direct     => "-"
-  :unreadable => "unreadable"
-  :vanished   => "vanished"
-  :both       => "unreadable+vanished"
+table mark(is_unreadable: Bool, is_vanished: Bool, is_hidden: Bool) -> Str {
+  false | false | false => "-"
+  true  | false | false => "unreadable"
+  false | true  | false => "vanished"
+  true  | true  | false => "unreadable+vanished"
+  false | false | true  => "hidden"
+  true  | false | true  => "unreadable+hidden"
+  false | true  | true  => "vanished+hidden"
+  true  | true  | true  => "unreadable+vanished+hidden"
 }
 
 pub fn encounter_table(trees: Forest, met: [Encounter]) -> Text {

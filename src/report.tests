@@ -21,7 +21,7 @@ fn join(edit trees: Forest, from: (Int, u64), to: (Int, u64), shared: Int) {
 
 fn text_of(trees: Forest, name: Text = "s") -> Text {
   var text = ""
-  write(trees, List.filled(trees.snapshots.size, name), line => text.add(line.utf8_lossy()))
+  write(trees, Map(), List.filled(trees.snapshots.size, name), line => text.add(line.utf8_lossy()))
   text
 }
 
