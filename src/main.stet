@@ -26,7 +26,7 @@ data Options {
   min_shared: MinShared = 1,  // how many shared particles a link needs
   timeout: Timeout?,          // call a snapshot unreadable if a program takes longer on it
   flybys: Bool,               // follow a merger that comes out of its host again
-  encounters: Bool,           // print a list of the mergers
+  encounters: Bool,           // print a list of the mergers and flybys
 }
 
 Options is cli.Cli {
@@ -134,7 +134,7 @@ fn build_trees(options: Options) -> u8 {
 
   io.save_with(output, add => report.write(trees, moves, snapshots, add))
   if options.encounters {
-    io.write_stdout(report.encounter_table(trees, encounters.list(trees))) catch e {
+    io.write_stdout(report.encounter_table(trees, encounters.list(trees, moves))) catch e {
       fail error.other("wrote the trees, but couldn't print the encounters: {e}")
     }
   }

@@ -140,6 +140,70 @@ test "a merger is listed with both peak masses" {
   })
 }
 
+test "a clump that comes out again is a flyby, and keeps its branch" {
+  with_tool(() => {
+    result = build_from(passage, "--flybys --encounters")
+    expect result.exit_code == 0 and result.stdout == table_of(["flyby 1 2 5 2 1 8 3"])
+    expect rows() == [
+      "0 3 1 8 -1 -1 0 -",
+      "0 2 1 10 3 1 8 -",
+      "0 1 1 7 2 1 7 -",
+      "0 0 1 8 1 1 7 -",
+      "1 3 2 2 -1 -1 0 -",
+      "1 1 2 3 3 2 2 hidden",
+      "1 0 2 5 1 2 3 -",
+    ]
+  })
+}
+
+test "a host that caught half of a clump is listed, but not one that only caught strays" {
+  with_tool(() => {
+    apart = "1: 1 2 3 4 5 6\n2: 11 12 13\n3: 21 22 23 24\n"
+    result = build_from([apart, "1: 1 2 3 4 5 6 11 21 22\n", apart], "--flybys --encounters")
+    expect result.exit_code == 0 and result.stdout == table_of(["flyby 0 3 4 1 1 6 2"])
+    expect rows() == [
+      "0 2 1 6 -1 -1 0 -",
+      "0 1 1 9 2 1 6 -",
+      "0 0 1 6 1 1 6 -",
+      "1 2 2 3 -1 -1 0 -",
+      "1 0 2 3 2 2 3 hidden",
+      "2 2 3 4 -1 -1 0 -",
+      "2 0 3 4 2 3 4 hidden",
+    ]
+  })
+}
+
+test "clumps that come out as one are flybys, and then merge there" {
+  with_tool(() => {
+    result = build_from(
+      [
+        "1: 1 2 3 4 5 6\n2: 11 12\n3: 21 22 23\n",
+        "1: 1 2 3 4 5 6 11 12 21 22 23\n",
+        "1: 1 2 3 4 5 6\n7: 11 12 21 22 23\n",
+      ],
+      "--flybys --encounters",
+    )
+    expect result.exit_code == 0
+    expect result.stdout
+      == table_of(["flyby 0 2 2 1 1 6 2", "flyby 0 3 3 1 1 6 3", "merger 0 2 2 2 7 3 2"])
+    expect rows() == [
+      "0 2 1 6 -1 -1 0 -",
+      "0 1 1 11 2 1 6 -",
+      "0 0 1 6 1 1 6 -",
+      "1 2 7 5 -1 -1 0 -",
+      "1 0 3 3 2 7 3 hidden",
+      "1 0 2 2 2 7 2 hidden",
+    ]
+  })
+}
+
+test "peak masses follow a branch through a flyby" {
+  with_tool(() => {
+    result = build_from(passage + [passage[2]], "--flybys --encounters")
+    expect result.stdout == table_of(["flyby 1 2 5 2 1 8 3", "merger 3 2 5 4 1 10 2"])
+  })
+}
+
 test "a link that's moved is marked with each reason for its gap" {
   with_tool(() => {
     lists("a", "1: 1 2 3 4\n2: 11 12\n")

@@ -156,15 +156,23 @@ fn Universe.peak(self, links: Links, snapshot: Int, clump: Int) -> Int {
 // Returns the rows that --encounters should print below its heading.
 pub fn Universe.encounters(self) -> List<Text> {
   links = @links()
-  var rows = List<((Int, Int, Int, Int), Text)>()
+  var met = List<(Int, Int, Int, Int, Int, Text)>()
   for (snapshot, clump), (later, host, shared) in links {
-    first = first_progenitor(links, later, host) else panic("a host has a progenitor")
-    if first == (snapshot, clump) { continue }
-
-    row = "merger {snapshot} {clump} {@peak(links, snapshot, clump)}"
-      + " {later} {host} {@peak(links, first.0, first.1)} {shared}"
-    rows.push(((later, host, snapshot, clump), row))
+    if first_progenitor(links, later, host) != (snapshot, clump) {
+      met.push((later, host, snapshot, clump, shared, "merger"))
+    }
   }
 
-  rows.sorted().map(row => row.1)
+  for (snapshot, clump), (later, host, shared) in @plain_links() {
+    link = links[(snapshot, clump)]
+    if link.0 != later and F64(shared) >= F64(link.2) / 2.0 {
+      met.push((later, host, snapshot, clump, shared, "flyby"))
+    }
+  }
+
+  met.sorted().map(((later, host, snapshot, clump, shared, kind)) => {
+    first = first_progenitor(links, later, host) else panic("a host has a progenitor")
+    "{kind} {snapshot} {clump} {@peak(links, snapshot, clump)}"
+      + " {later} {host} {@peak(links, first.0, first.1)} {shared}"
+  })
 }

@@ -1,4 +1,5 @@
 import sim
+import ./encounters
 import ./model { Few, Universe }
 import ./report
 
@@ -14,7 +15,7 @@ fn perform(job: Job, universe: Universe) -> Outcome {
 }
 
 // A whole run's comparisons take no time, so only here can one be overtaken by any other job.
-test "jobs that finish in any order lead to the model's trees" (
+test "jobs that finish in any order lead to the model's trees and encounters" (
   seed: u64,
   look_ahead: Few,
   min_shared: Few,
@@ -39,6 +40,9 @@ test "jobs that finish in any order lead to the model's trees" (
   })
 
   expect running.is_empty() and rows == universe.rows()
+
+  printed = report.encounter_table(trees, encounters.list(trees, moves))
+  expect printed.lines()[1..].join("\n") == universe.encounters().join("\n")
 }
 
 test "only the answer to a question that's open is accepted" {
