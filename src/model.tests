@@ -47,7 +47,30 @@ pub fn random_skies(seed: u64) -> List<Sky> {
   })
 }
 
-pub data Universe { skies: List<Sky>, look_ahead: Few, min_shared: Few, flybys: Bool = false }
+// Flybys are rare in random skies. Here four galaxies keep their particles, but each may be missed
+// or fall into another for a snapshot, and a particle may stray or be listed twice.
+pub fn galaxy_skies(seed: u64) -> List<Sky> {
+  var rng = random.new(seed)
+  galaxies: List<List<Particle>> = [[0, 1, 2], [3, 4], [5, 6], [7]]
+  List.filled_by(8, _ => {
+    var members = List<(ClumpNumber, Particle)>()
+    turn = rng.below(4)
+    for galaxy, particles in galaxies {
+      clump = if rng.below(3) == 0 { rng.below(4) } else { (galaxy + turn) % 4 }
+      is_missed = rng.below(6) == 0
+      for particle in particles {
+        if rng.below(10) == 0 { members.push((rng.below(4), particle)) }
+        if not is_missed and rng.below(10) > 0 { members.push((clump, particle)) }
+      }
+    }
+
+    Sky { members: if rng.below(8) > 0 { members } else { none }, seconds: u8(rng.below(60)) }
+  })
+}
+
+pub type LookAhead = Int where 1 <= it <= 6
+
+pub data Universe { skies: List<Sky>, look_ahead: LookAhead, min_shared: Few, flybys: Bool = false }
 
 // Returns the best match in each snapshot within the look-ahead that has one: its snapshot and
 // clump, and the count of shared particles.

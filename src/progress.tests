@@ -1,6 +1,6 @@
 import sim
 import ./encounters
-import ./model { Few, Universe }
+import ./model { Few, LookAhead, Universe }
 import ./report
 
 fn perform(job: Job, universe: Universe) -> Outcome {
@@ -15,23 +15,22 @@ fn perform(job: Job, universe: Universe) -> Outcome {
 }
 
 // A whole run's comparisons take no time, so only here can one be overtaken by any other job.
-test "jobs that finish in any order lead to the model's trees and encounters" (
-  seed: u64,
-  look_ahead: Few,
-  min_shared: Few,
+// Returns the rows of trees.txt, and of the list of encounters.
+fn run_in_any_order(
+  universe: Universe,
   finders: Few,
   comparisons: Few,
-) {
-  flybys = each(false, true)
-  universe = Universe { skies: model.random_skies(seed), look_ahead, min_shared, flybys }
+) -> (List<Text>, List<Text>) {
   count = universe.skies.size
-  var progress =
-    Progress.new(count, Limits { finders, comparisons, look_ahead }, min_shared, flybys)
+  limits = Limits { finders, comparisons, look_ahead: universe.look_ahead }
+  var progress = Progress.new(count, limits, universe.min_shared, universe.flybys)
   var running = List<Job>()
   while not progress.schedule.is_done() {
     while progress.next_job() is some(job) { running.push(job) }
     progress.record(perform(running.remove(Sim.below(running.size)), universe))
   }
+
+  expect running.is_empty()
 
   (trees, moves) = progress.finish()
   var rows = List<Text>()
@@ -39,10 +38,68 @@ test "jobs that finish in any order lead to the model's trees and encounters" (
     if not line.starts_with("#") { rows.push(line.trim().utf8_lossy()) }
   })
 
-  expect running.is_empty() and rows == universe.rows()
-
   printed = report.encounter_table(trees, encounters.list(trees, moves))
-  expect printed.lines()[1..].join("\n") == universe.encounters().join("\n")
+  (rows, printed.lines()[1..].map(line => copy line))
+}
+
+test "jobs that finish in any order lead to the model's trees and encounters" (
+  seed: u64,
+  look_ahead: LookAhead,
+  min_shared: Few,
+  finders: Few,
+  comparisons: Few,
+) {
+  skies = each(model.random_skies(seed), model.galaxy_skies(seed))
+  universe = Universe { skies, look_ahead, min_shared, flybys: each(false, true) }
+  expect run_in_any_order(universe, finders, comparisons)
+    == (universe.rows(), universe.encounters())
+}
+
+// Reads the links of trees.txt as a user's script would, as "SNAPSHOT CLUMP>SNAPSHOT CLUMP". A
+// first progenitor comes just after its descendant. Returns those links, and then the mergers.
+fn split_links(rows: [Text]) -> (List<Text>, List<Text>) {
+  var firsts = List<Text>(), mergers = List<Text>(), previous = ""
+  for row in rows {
+    columns = row.words().list()
+    clump = "{columns[1]} {columns[2]}"
+    descendant = "{columns[4]} {columns[5]}"
+    if descendant == previous {
+      firsts.push("{clump}>{descendant}")
+    } else if descendant != "-1 -1" {
+      mergers.push("{clump}>{descendant}")
+    }
+
+    previous = clump
+  }
+
+  (firsts, mergers)
+}
+
+test "flybys add no merger and break no main branch, and each merger is listed once" {
+  var gaps = Set<Text>()
+  for seed in 0..200 {
+    plain = Universe {
+      skies: model.galaxy_skies(u64(seed)),
+      look_ahead: 5,
+      min_shared: 1 + seed % 2,
+    }
+
+    (plain_firsts, plain_mergers) = split_links(run_in_any_order(plain, 3, 3).0)
+    (rows, listed) = run_in_any_order(Universe { ..plain, flybys: true }, 3, 3)
+    (firsts, mergers) = split_links(rows)
+    expect mergers.size <= plain_mergers.size and plain_firsts.all(link => firsts.has(link))
+
+    listed_mergers = listed.filter(row => row.starts_with("merger")).map(row => {
+      columns = row.words().list()
+      "{columns[1]} {columns[2]}>{columns[4]} {columns[5]}"
+    })
+
+    expect listed_mergers.sorted() == mergers.sorted()
+    for row in rows { gaps.add(row.words().list()[7]) }
+  }
+
+  // These skies are varied enough to show every kind of gap.
+  expect gaps.size == 8
 }
 
 test "only the answer to a question that's open is accepted" {
