@@ -8,11 +8,28 @@ pub data Encounter { kind: Kind, place: Place, peak: Int, host: Link, host_peak:
 
 // Returns the encounters in order of their hosts, and then of their clumps.
 pub fn list(trees: Forest, moves: Moves) -> List<Encounter> {
+  // Each merger is listed exactly once, and so is each moved link whose host had more than strays.
+  claim every place: Place {
+    result.count(each => each.kind is :merger and each.place == place)
+      == Int(trees.is_merger(place))
+  }
+
+  claim every place: Place {
+    result.count(each => each.kind is :flyby and each.place == place)
+      == Int(is_listed_as_flyby(trees, moves, place))
+  }
+
+  claim every each in result { has_right_host(trees, moves, each) }
+
   progenitors = trees.progenitors_by_snapshot()
   peaks = peaks_by_snapshot(trees, progenitors)
   var found = List<Encounter>()
   for snapshot in 0..trees.snapshots.size {
+    invariant are_listed_before(trees, moves, found, snapshot, 0)
+
     for index, node in trees.nodes(snapshot) {
+      invariant are_listed_before(trees, moves, found, snapshot, index)
+
       place = Place { snapshot, index }
       link = node.descendant else continue
       if trees.first_progenitor(link.snapshot, link.clump, progenitors) != place {
@@ -31,6 +48,36 @@ pub fn list(trees: Forest, moves: Moves) -> List<Encounter> {
   found
 }
 
+spec fn is_listed_as_flyby(trees: Forest, moves: Moves, place: Place) -> Bool {
+  trees.node_at(place)?.descendant is not none
+    and moves.get(place) is some(move)
+    and move.host.shared >= move.exit.shared - move.host.shared
+}
+
+spec fn has_right_host(trees: Forest, moves: Moves, met: Encounter) -> Bool {
+  match met.kind {
+    :merger => trees.node_at(met.place)?.descendant == met.host
+    :flyby => moves.get(met.place)?.host == met.host
+  }
+}
+
+// `found` has the encounters of just the clumps that come before the given one.
+spec fn are_listed_before(
+  trees: Forest,
+  moves: Moves,
+  found: [Encounter],
+  snapshot: Int,
+  index: Int,
+) -> Bool {
+  (every each in found { has_right_host(trees, moves, each) }) and every place: Place {
+    is_done = place.snapshot < snapshot or (place.snapshot == snapshot and place.index < index)
+    found.count(each => each.kind is :merger and each.place == place)
+        == Int(is_done and trees.is_merger(place))
+      and found.count(each => each.kind is :flyby and each.place == place)
+        == Int(is_done and is_listed_as_flyby(trees, moves, place))
+  }
+}
+
 // A host that shared under half as many particles as the moved link only caught some strays.
 fn is_flyby(move: Move) -> Bool { 2 * move.host.shared >= move.exit.shared }
 
@@ -42,6 +89,8 @@ fn encounter(
   progenitors: [List<Progenitor>],
   peaks: [List<Int>],
 ) -> Encounter {
+  proved require trees.are_progenitors(progenitors)
+
   first = trees.first_progenitor(host.snapshot, host.clump, progenitors)
     else panic("a host keeps its first progenitor")
   Encounter {
@@ -55,6 +104,8 @@ fn encounter(
 
 // A clump's peak is the most particles that it or any clump on its main branch has.
 fn peaks_by_snapshot(trees: Forest, progenitors: [List<Progenitor>]) -> List<List<Int>> {
+  proved require trees.are_progenitors(progenitors)
+
   var peaks = List<List<Int>>()
   for snapshot in 0..trees.snapshots.size {
     peaks.push(trees.nodes(snapshot).map(node => {

@@ -43,6 +43,8 @@ fn find_move(
   look_ahead: Int,
   place: Place,
 ) -> Move? {
+  proved require plain.are_progenitors(progenitors)
+
   node = plain.nodes(place.snapshot)[place.index]
   host = try node.descendant
   if plain.first_progenitor(host.snapshot, host.clump, progenitors) == place { return none }

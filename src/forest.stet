@@ -31,7 +31,7 @@ pub type Forest { pub readonly snapshots: List<Snapshot> }
     }
   }
 
-spec fn has_node(snapshots: [Snapshot], snapshot: Int, id: ClumpId) -> Bool {
+pub spec fn has_node(snapshots: [Snapshot], snapshot: Int, id: ClumpId) -> Bool {
   snapshots.get(snapshot) is some(:readable(nodes)) and any node in nodes { node.clump.id == id }
 }
 
@@ -68,6 +68,7 @@ pub fn Forest.nodes(self, snapshot: Int) -> [Node] {
 
 pub fn Forest.clump(self, snapshot: Int, id: ClumpId) -> Clump {
   proved require has_node(@snapshots, snapshot, id)
+  claim result.id == id and any node in @nodes(snapshot) { node.clump == result }
 
   nodes = @nodes(snapshot)
   nodes[nodes.partition_point(node => node.clump.id < id)].clump
@@ -129,10 +130,38 @@ pub data Move { host: Link, exit: Link, passed_over: List<Int> }
 pub type Moves = Map<Place, Move>
 
 pub fn Forest.move_links(edit self, moves: Moves) {
+  proved require every place, move in moves {
+    @node_at(place) is not none
+      and place.snapshot < move.exit.snapshot
+      and has_node(@snapshots, move.exit.snapshot, move.exit.clump)
+  }
+
+  claim is_moved(old self, moves, self)
+
   for place, move in moves {
     :readable(nodes) = edit @snapshots[place.snapshot] else panic("only a clump has a link")
     nodes[place.index].descendant = move.exit
   }
+}
+
+// The only change is that each moved link leads to its exit.
+pub spec fn is_moved(before: Forest, moves: Moves, after: Forest) -> Bool {
+  after.snapshots.size == before.snapshots.size
+    and (every at, was in before.snapshots {
+      if was is :readable(nodes) {
+        after.snapshots[at] is :readable(now) and now.size == nodes.size
+      } else {
+        after.snapshots[at] == was
+      }
+    })
+    and every place: Place {
+      if before.node_at(place) is some(was) {
+        after.node_at(place) is some(now)
+          and now.clump == was.clump
+          and now.descendant
+            == if moves.get(place) is some(move) { move.exit } else { was.descendant }
+      }
+    }
 }
 
 // Why a link skips snapshots.
@@ -169,12 +198,37 @@ pub fn Forest.gap(self, source: Int, target: Int, passed_over: [Int]) -> Gap {
   gap
 }
 
-spec fn Forest.node_at(self, place: Place) -> Node? {
+pub spec fn Forest.node_at(self, place: Place) -> Node? {
   if @snapshots.get(place.snapshot) is some(:readable(nodes)) {
     nodes.get(place.index)
   } else {
     none
   }
+}
+
+pub spec fn Forest.leads_to(self, place: Place, snapshot: Int, clump: ClumpId) -> Bool {
+  @node_at(place)?.descendant is some(link) and link.snapshot == snapshot and link.clump == clump
+}
+
+pub spec fn Forest.has_progenitor(self, snapshot: Int, clump: ClumpId) -> Bool {
+  any place: Place { @leads_to(place, snapshot, clump) }
+}
+
+// Both have one descendant, and `a` shares more with it, or else is later, or else has the lower
+// number.
+pub spec fn Forest.outranks(self, a: Place, b: Place) -> Bool {
+  @node_at(a)?.descendant is some(ours)
+    and @node_at(b)?.descendant is some(theirs)
+    and ours.snapshot == theirs.snapshot
+    and ours.clump == theirs.clump
+    and (ours.shared > theirs.shared
+      or (ours.shared == theirs.shared
+        and (a.snapshot > b.snapshot or (a.snapshot == b.snapshot and a.index < b.index))))
+}
+
+// The clump has a descendant, and isn't its first progenitor.
+pub spec fn Forest.is_merger(self, place: Place) -> Bool {
+  any rival: Place { @outranks(rival, place) }
 }
 
 spec fn Forest.is_root(self, place: Place) -> Bool {
@@ -297,13 +351,13 @@ pub fn Forest.progenitors_by_snapshot(self) -> List<List<Progenitor>> {
   for snapshot in reverse 0..@snapshots.size {
     invariant progenitors.size == @snapshots.size
     invariant every target, arrivals in progenitors {
-      @are_links_into(target, arrivals, snapshot - 1, 0)
+      @are_links_into(target, arrivals, snapshot - 1, 0) and are_by_place(arrivals)
     }
 
     for index, node in @nodes(snapshot) {
       invariant progenitors.size == @snapshots.size
       invariant every target, arrivals in progenitors {
-        @are_links_into(target, arrivals, snapshot, index)
+        @are_links_into(target, arrivals, snapshot, index) and are_by_place(arrivals)
       }
 
       link = node.descendant else continue
@@ -318,7 +372,8 @@ pub fn Forest.progenitors_by_snapshot(self) -> List<List<Progenitor>> {
 
   for done, edit arrivals in progenitors {
     invariant every target, each in progenitors { @are_links_into(target, each, -1, 0) }
-    invariant every target in 0..done { are_by_descendant(progenitors[target]) }
+    invariant every target in 0..done { are_by_rank(progenitors[target]) }
+    invariant every target in done..progenitors.size { are_by_place(progenitors[target]) }
 
     arrivals.sort_by(each => (each.descendant, -each.shared))
   }
@@ -354,7 +409,13 @@ pub fn Forest.first_progenitor(
   clump: ClumpId,
   progenitors: [List<Progenitor>],
 ) -> Place? {
+  require 0 <= snapshot < @snapshots.size
   proved require @are_progenitors(progenitors)
+  claim (result is not none) == @has_progenitor(snapshot, clump)
+  claim if result is some(first) { @leads_to(first, snapshot, clump) }
+  claim every place: Place {
+    if @leads_to(place, snapshot, clump) { @is_merger(place) == (result != place) }
+  }
 
   arrivals = progenitors[snapshot]
   first = try arrivals.get(arrivals.partition_point(arrival => arrival.descendant < clump))

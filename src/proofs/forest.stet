@@ -18,6 +18,8 @@ spec fn Forest.are_links_into(
     @node_at(arrival.place)?.descendant is some(link)
       and link.snapshot == target
       and link.clump == arrival.descendant
+      and link.shared == arrival.shared
+      and is_passed(arrival.place, snapshot, index)
   })
     and every place: Place {
       arrivals.count(arrival => arrival.place == place) == Int(
@@ -28,15 +30,30 @@ spec fn Forest.are_links_into(
     }
 }
 
-spec fn are_by_descendant(arrivals: [Progenitor]) -> Bool {
+spec fn are_by_place(arrivals: [Progenitor]) -> Bool {
   every j in 0..arrivals.size {
-    every i in 0..j { arrivals[i].descendant <= arrivals[j].descendant }
+    every i in 0..j {
+      is_passed(arrivals[i].place, arrivals[j].place.snapshot, arrivals[j].place.index)
+    }
   }
 }
 
-spec fn Forest.are_progenitors(self, progenitors: [List<Progenitor>]) -> Bool {
+spec fn are_by_rank(arrivals: [Progenitor]) -> Bool {
+  every j in 0..arrivals.size {
+    every i in 0..j { comes_before(arrivals[i], arrivals[j]) }
+  }
+}
+
+spec fn comes_before(a: Progenitor, b: Progenitor) -> Bool {
+  a.descendant < b.descendant
+    or (a.descendant == b.descendant
+      and (a.shared > b.shared
+        or (a.shared == b.shared and is_passed(a.place, b.place.snapshot, b.place.index))))
+}
+
+pub spec fn Forest.are_progenitors(self, progenitors: [List<Progenitor>]) -> Bool {
   progenitors.size == @snapshots.size and every target, arrivals in progenitors {
-    @are_links_into(target, arrivals, -1, 0) and are_by_descendant(arrivals)
+    @are_links_into(target, arrivals, -1, 0) and are_by_rank(arrivals)
   }
 }
 
