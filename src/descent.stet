@@ -1,7 +1,7 @@
 // The rule for a clump's descendant, for claims to use. It's stated on the finder's lists alone, so
 // it knows nothing of jobs or of the order in which they finish.
 import ./catalog { Catalog, ClumpId }
-import ./forest { Forest, Link, Node, Snapshot }
+import ./forest { Forest, Link, Move, Moves, Node, Place, Snapshot }
 import ./matching { has_no_match, is_best_match }
 
 pub type Listing = pending | unreadable | readable(Frozen<Catalog>)
@@ -43,10 +43,14 @@ pub spec fn has_right_descendant(inputs: Inputs, source: Int, node: Node) -> Boo
 }
 
 pub spec fn is_right_link(inputs: Inputs, source: Int, clump: ClumpId, link: Link) -> Bool {
+  is_match(inputs, source, clump, link) and is_missing_before(inputs, source, clump, link.snapshot)
+}
+
+// The link leads to the clump's best match in some snapshot within the look-ahead.
+pub spec fn is_match(inputs: Inputs, source: Int, clump: ClumpId, link: Link) -> Bool {
   inputs.listings.get(source) is some(:readable(earlier))
     and inputs.listings.get(link.snapshot) is some(:readable(later))
     and is_in_reach(inputs, source, link.snapshot)
-    and is_missing_before(inputs, source, clump, link.snapshot)
     and is_best_match(earlier.value, later.value, clump, link.clump, link.shared, inputs.min_shared)
 }
 
@@ -69,9 +73,40 @@ pub spec fn is_missing_from(inputs: Inputs, source: Int, clump: ClumpId, target:
       and has_no_match(earlier.value, later.value, clump, inputs.min_shared))
 }
 
+// Under --flybys, just the mergers that come out again are moved, each to its earliest exit.
+pub spec fn are_right_moves(inputs: Inputs, plain: Forest, moves: Moves) -> Bool {
+  every place: Place { is_right_move(inputs, plain, place, moves.get(place)) }
+}
+
+pub spec fn is_right_move(inputs: Inputs, plain: Forest, place: Place, made: Move?) -> Bool {
+  match made {
+    some(move) => plain.is_merger(place)
+      and plain.node_at(place) is some(node)
+      and node.descendant == move.host
+      and is_exit(inputs, plain, place, move.exit)
+      and (every other: Link {
+        if is_exit(inputs, plain, place, other) { move.exit.snapshot <= other.snapshot }
+      })
+      and every at in place.snapshot + 1..move.exit.snapshot {
+        move.passed_over.has(at) == not is_missing_from(inputs, place.snapshot, node.clump.id, at)
+      }
+    none => not plain.is_merger(place)
+      or every link: Link { not is_exit(inputs, plain, place, link) }
+  }
+}
+
+// The link leads to a best match that's later than the plain descendant, and has no progenitor.
+pub spec fn is_exit(inputs: Inputs, plain: Forest, place: Place, link: Link) -> Bool {
+  plain.node_at(place) is some(node)
+    and node.descendant is some(host)
+    and host.snapshot < link.snapshot
+    and is_match(inputs, place.snapshot, node.clump.id, link)
+    and not plain.has_progenitor(link.snapshot, link.clump)
+}
+
 // Identical snapshots never show a merger: a link between them leads from a clump to itself.
 pub proof fn identical_lists_never_merge(inputs: Inputs, source: Int, clump: ClumpId, link: Link) {
-  require inputs.min_shared >= 1, is_right_link(inputs, source, clump, link)
+  require inputs.min_shared >= 1, is_match(inputs, source, clump, link)
   require inputs.listings[source] == inputs.listings[link.snapshot]
   claim link.clump == clump
 

@@ -1,10 +1,36 @@
 // Follows a clump that seems to merge, in case it comes out again.
 import ./catalog { ClumpId }
+import ./descent { Inputs, Listing, is_exit, is_missing_from }
 import ./forest { Forest, Link, Move, Moves, Place, Progenitor }
-import ./matching { Match, MinShared }
+import ./matching { Match, MinShared, has_no_match, is_best_match }
 
 // For each pair of snapshots that was compared, the best match of each clump that was followed.
 pub type Sightings = Map<(Int, Int), Map<ClumpId, Match?>>
+
+pub spec fn are_right_sightings(
+  listings: [Listing],
+  min_shared: Int,
+  sightings: Sightings,
+) -> Bool {
+  every pair, seen in sightings {
+    listings.get(pair.0) is some(:readable(earlier))
+      and listings.get(pair.1) is some(:readable(later))
+      and every id, sighting in seen {
+        match sighting {
+          some(best) =>
+            is_best_match(earlier.value, later.value, id, best.clump, best.shared, min_shared)
+          none => has_no_match(earlier.value, later.value, id, min_shared)
+        }
+      }
+  }
+}
+
+// These are what a finished run has.
+spec fn are_from(inputs: Inputs, plain: Forest, sightings: Sightings, look_ahead: Int) -> Bool {
+  descent.are_right_trees(inputs, plain)
+    and are_right_sightings(inputs.listings, inputs.min_shared, sightings)
+    and look_ahead == inputs.look_ahead
+}
 
 // Returns the linked clumps of `source` that may turn out to be mergers.
 //
@@ -21,13 +47,25 @@ pub fn possible_mergers(trees: Forest, source: Int, min_shared: MinShared) -> Li
 
 // Returns a move for each merger in the plain links that comes out again. Each is decided on the
 // plain links alone, so no move affects another.
-pub fn find_moves(plain: Forest, sightings: Sightings, look_ahead: Int) -> Moves {
+pub fn find_moves(
+  plain: Forest,
+  sightings: Sightings,
+  look_ahead: Int,
+  inputs: ProofOnly<Inputs>,
+) -> Moves {
+  proved require are_from(inputs, plain, sightings, look_ahead)
+  claim descent.are_right_moves(inputs, plain, result)
+
   progenitors = plain.progenitors_by_snapshot()
   var moves = Map<Place, Move>()
   for snapshot in 0..plain.snapshots.size {
+    invariant are_moved_before(inputs, plain, moves, snapshot, 0)
+
     for index in 0..plain.nodes(snapshot).size {
+      invariant are_moved_before(inputs, plain, moves, snapshot, index)
+
       place = Place { snapshot, index }
-      if find_move(plain, progenitors, sightings, look_ahead, place) is some(move) {
+      if find_move(plain, progenitors, sightings, look_ahead, place, inputs) is some(move) {
         moves[place] = move
       }
     }
@@ -36,14 +74,32 @@ pub fn find_moves(plain: Forest, sightings: Sightings, look_ahead: Int) -> Moves
   moves
 }
 
+spec fn are_moved_before(
+  inputs: Inputs,
+  plain: Forest,
+  moves: Moves,
+  snapshot: Int,
+  index: Int,
+) -> Bool {
+  every place: Place {
+    if place.snapshot < snapshot or (place.snapshot == snapshot and place.index < index) {
+      descent.is_right_move(inputs, plain, place, moves.get(place))
+    } else {
+      not moves.has(place)
+    }
+  }
+}
+
 fn find_move(
   plain: Forest,
   progenitors: [List<Progenitor>],
   sightings: Sightings,
   look_ahead: Int,
   place: Place,
+  inputs: ProofOnly<Inputs>,
 ) -> Move? {
-  proved require plain.are_progenitors(progenitors)
+  proved require plain.are_progenitors(progenitors), are_from(inputs, plain, sightings, look_ahead)
+  claim descent.is_right_move(inputs, plain, place, result)
 
   node = plain.nodes(place.snapshot)[place.index]
   host = try node.descendant
@@ -53,6 +109,18 @@ fn find_move(
   var tries =
     plain.snapshots[place.snapshot + 1..host.snapshot + 1].count(each => each is :readable(_))
   for target in host.snapshot + 1..plain.snapshots.size {
+    invariant tries
+      == inputs.listings[place.snapshot + 1..target].count(each => each is :readable(_))
+    invariant every link: Link {
+      if is_exit(inputs, plain, place, link) { link.snapshot >= target }
+    }
+
+    invariant every at: Int {
+      passed_over.has(at)
+        == (place.snapshot < at < target
+          and not is_missing_from(inputs, place.snapshot, node.clump.id, at))
+    }
+
     if tries >= look_ahead { break }
     if plain.snapshots[target] is not :readable(_) { continue }
 

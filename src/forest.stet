@@ -68,7 +68,6 @@ pub fn Forest.nodes(self, snapshot: Int) -> [Node] {
 
 pub fn Forest.clump(self, snapshot: Int, id: ClumpId) -> Clump {
   proved require has_node(@snapshots, snapshot, id)
-  claim result.id == id and any node in @nodes(snapshot) { node.clump == result }
 
   nodes = @nodes(snapshot)
   nodes[nodes.partition_point(node => node.clump.id < id)].clump

@@ -65,13 +65,21 @@ const exit_some_unreadable: u8 = 3
 
 fn build_trees(options: Options) -> u8 {
   // Only the trees of a whole run are written, and they're right for the options that were given.
-  claim before report.write(written, _, names, _) {
+  claim before report.write(written, moved, names, _) {
     any Pipeline.run(_) returned progress {
       (options.flybys or descent.are_right_trees(progress.inputs(), written))
+        and progress.ends_in(written, moved)
+        and progress.follows_flybys == options.flybys
         and progress.schedule.limits.look_ahead == options.look_ahead
         and progress.min_shared == options.min_shared
         and names == options.snapshot_names()
     }
+  }
+
+  // The list waits until the trees are in place, and a run that can't print it fails.
+  claim before io.write_stdout(_) { options.encounters and io.save_with returned _ }
+  claim if options.encounters and succeeds {
+    after io.save_with(_, _, _) returned _ { io.write_stdout returned _ }
   }
 
   claim before Pipeline.run(pipeline) {

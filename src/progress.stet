@@ -56,6 +56,7 @@ pub type Progress {
     @schedule.stages,
     @trees.snapshots,
   )
+  claim flybys.are_right_sightings(@listings, @min_shared, @sightings)
 
 pub spec fn Progress.inputs(self) -> Inputs {
   Inputs { listings: @listings, look_ahead: @schedule.limits.look_ahead, min_shared: @min_shared }
@@ -171,12 +172,24 @@ pub fn Progress.record(edit self, outcome: Outcome) {
   }
 }
 
+// The plain links are right, and the final trees differ from them by just the right moves.
+pub spec fn Progress.ends_in(self, trees: Forest, moves: Moves) -> Bool {
+  descent.are_right_trees(@inputs(), @trees)
+    and if @follows_flybys {
+      descent.are_right_moves(@inputs(), @trees, moves) and forest.is_moved(@trees, moves, trees)
+    } else {
+      moves.is_empty() and trees == @trees
+    }
+}
+
 // Returns the final trees, and the links that were moved in them.
 pub fn Progress.finish(take self) -> (Forest, Moves) {
   require @schedule.is_done()
+  claim (old self).ends_in(result.0, result.1)
 
+  proof ends_with_right_trees(self)
   if not @follows_flybys { return (@trees, Map()) }
-  moves = flybys.find_moves(@trees, @sightings, @schedule.limits.look_ahead)
+  moves = flybys.find_moves(@trees, @sightings, @schedule.limits.look_ahead, proof_only(@inputs()))
   var trees = @trees
   trees.move_links(moves)
   (trees, moves)
