@@ -104,6 +104,20 @@ pub spec fn is_exit(inputs: Inputs, plain: Forest, place: Place, link: Link) -> 
     and not plain.has_progenitor(link.snapshot, link.clump)
 }
 
+// Moves make no clump a merger, so they never raise the number of mergers. And a first progenitor
+// keeps its link, so it stays the first.
+pub proof fn moves_do_no_harm(
+  inputs: Inputs,
+  plain: Forest,
+  moves: Moves,
+  trees: Forest,
+  place: Place,
+) {
+  require are_right_moves(inputs, plain, moves), forest.is_moved(plain, moves, trees)
+  claim plain.is_merger(place)
+    or (not trees.is_merger(place) and trees.node_at(place) == plain.node_at(place))
+}
+
 // Identical snapshots never show a merger: a link between them leads from a clump to itself.
 pub proof fn identical_lists_never_merge(inputs: Inputs, source: Int, clump: ClumpId, link: Link) {
   require inputs.min_shared >= 1, is_match(inputs, source, clump, link)
@@ -144,6 +158,26 @@ proof fn allows_one_descendant(inputs: Inputs, source: Int, a: Node, b: Node) {
   require a.clump == b.clump
   require has_right_descendant(inputs, source, a), has_right_descendant(inputs, source, b)
   claim a == b
+}
+
+// Nor do the lists and the plain links leave any choice of moves.
+pub proof fn allows_one_move(
+  inputs: Inputs,
+  a: Forest,
+  b: Forest,
+  place: Place,
+  ours: Move?,
+  theirs: Move?,
+) {
+  require are_same_trees(a, b)
+  require is_right_move(inputs, a, place, ours), is_right_move(inputs, b, place, theirs)
+  claim ours?.host == theirs?.host and ours?.exit == theirs?.exit
+
+  prove every each: Place { a.node_at(each) == b.node_at(each) }
+  prove a.is_merger(place) == b.is_merger(place)
+  prove every link: Link {
+    is_exit(inputs, a, place, link) == is_exit(inputs, b, place, link)
+  }
 }
 
 // The only change is that the snapshot `arrived` has come in.

@@ -197,6 +197,17 @@ test "clumps that come out as one are flybys, and then merge there" {
   })
 }
 
+test "a clump that gives its host most of its particles may still lose a tie, and fly by" {
+  with_tool(() => {
+    result = build_from(
+      ["1: 1 2 3\n", "2: 3 4 5\n", "3: 1 2 3 4 5\n", "1: 1 2\n2: 3 4 5\n"],
+      "--flybys --encounters --min-shared 2",
+    )
+    expect result.exit_code == 0 and result.stdout == table_of(["flyby 0 1 3 2 3 3 3"])
+    expect rows().has("0 0 1 3 3 1 2 vanished+hidden")
+  })
+}
+
 test "peak masses follow a branch through a flyby" {
   with_tool(() => {
     result = build_from(passage + [passage[2]], "--flybys --encounters")

@@ -7,7 +7,7 @@ import ./descent {
   Inputs, Listing, has_right_descendant, is_in_reach, is_missing_before, is_saved_as,
 }
 import ./flybys { Sightings }
-import ./forest { Forest, Moves, Node, Snapshot }
+import ./forest { Forest, Moves, Node, Place, Snapshot }
 import ./matching { Match, MinShared, are_best_matches }
 import ./schedule { Comparison, Limits, Schedule, Stage, has_job_under_way, steps_left }
 
@@ -114,6 +114,32 @@ pub proof fn order_makes_no_difference(a: Progress, b: Progress) {
   ends_with_right_trees(a)
   ends_with_right_trees(b)
   descent.allows_one_forest(a.inputs(), a.trees, b.trees)
+}
+
+// The same goes for the links that are moved, and so for the final trees.
+pub proof fn order_moves_no_link(
+  a: Progress,
+  b: Progress,
+  ours: (Forest, Moves),
+  theirs: (Forest, Moves),
+  place: Place,
+) {
+  require a.inputs() == b.inputs(), a.follows_flybys == b.follows_flybys
+  require a.ends_in(ours.0, ours.1), b.ends_in(theirs.0, theirs.1)
+  claim ours.0.node_at(place) == theirs.0.node_at(place)
+  claim ours.1.get(place)?.host == theirs.1.get(place)?.host
+
+  descent.allows_one_forest(a.inputs(), a.trees, b.trees)
+  if a.follows_flybys {
+    descent.allows_one_move(
+      a.inputs(),
+      a.trees,
+      b.trees,
+      place,
+      ours.1.get(place),
+      theirs.1.get(place),
+    )
+  }
 }
 
 pub proof fn ends_with_right_trees(progress: Progress) {
