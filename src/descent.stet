@@ -174,10 +174,6 @@ pub proof fn allows_one_move(
   claim ours?.host == theirs?.host and ours?.exit == theirs?.exit
 
   prove every each: Place { a.node_at(each) == b.node_at(each) }
-  prove a.is_merger(place) == b.is_merger(place)
-  prove every link: Link {
-    is_exit(inputs, a, place, link) == is_exit(inputs, b, place, link)
-  }
 }
 
 // The only change is that the snapshot `arrived` has come in.

@@ -59,8 +59,6 @@ pub fn find_moves(
   progenitors = plain.progenitors_by_snapshot()
   var moves = Map<Place, Move>()
   for snapshot in 0..plain.snapshots.size {
-    invariant are_moved_before(inputs, plain, moves, snapshot, 0)
-
     for index in 0..plain.nodes(snapshot).size {
       invariant are_moved_before(inputs, plain, moves, snapshot, index)
 
