@@ -1,6 +1,6 @@
 # Family Trees for Galaxies
 
-Runs your clump finder on a simulation's snapshots, a few at a time, links the clumps by the particles that they share, and writes their merger trees. It bridges unreadable snapshots and clumps that briefly vanish, and marks each such link.
+Runs your clump finder on a simulation's snapshots, a few at a time, links the clumps by the particles that they share, and writes their merger trees. It bridges unreadable snapshots and clumps that briefly vanish, and marks each such link. It can also tell mergers from flybys, and list both.
 
 ## Running it
 Each of the example's snapshots is already a list of clumps, so `cat` will do as the finder.
@@ -20,8 +20,10 @@ Name the snapshots earliest first. A shell puts snap_10 before snap_2, so check 
 | `--look-ahead 3` | How many readable snapshots to search for a descendant. Unreadable ones don't count, so any run of them is bridged. |
 | `--min-shared 1` | How many shared particles a link needs. |
 | `--timeout DURATION` | A time limit, such as `2h`, for each run of the fetcher or the finder. There's none by default. |
+| `--flybys` | Follows a clump that seems to merge, and moves its link if it comes out again. |
+| `--encounters` | Prints the mergers and flybys on standard output. It works with or without `--flybys`. |
 
-A clump's descendant is in the first later snapshot that has a match for it. It's the clump there that shares the most particles, and a tie goes to the lowest clump number. By default, one shared particle makes a link. If your finder gives a clump's particles to a host for a while, the clump merges into that host, and starts a new branch when it comes out.
+A clump's descendant is in the first later snapshot that has a match for it. It's the clump there that shares the most particles, and a tie goes to the lowest clump number. By default, one shared particle makes a link. If your finder gives a clump's particles to a host for a while, the clump merges into that host, and starts a new branch when it comes out, unless `--flybys` follows it.
 
 Your finder may list a subclump's particles in its host too. A particle that's in several clumps of a snapshot counts only for the smallest: the one that lists the fewest different particles, and then the one with the lowest number. That goes for both snapshots of a comparison, and so for `shared` and `--min-shared`. The `particles` column is the clump's mass, and counts all the different particles that were listed for it. A clump that's left with none of its own keeps its row, as a tree by itself.
 
@@ -49,18 +51,45 @@ The example has a damaged snapshot, so it exits with 3, and writes this to tmp/e
     0 2 2 3 4 1 2 unreadable
     0 0 3 2 2 2 2 vanished
 
-There's a row for each clump. A tree begins with its last clump, which has -1 for a descendant, and goes back depth first, taking first the progenitor that shares the most particles. `gap` says why a link skips snapshots: `unreadable`, `vanished` (a readable one had no match) or `unreadable+vanished`.
+There's a row for each clump. A tree begins with its last clump, which has -1 for a descendant, and goes back depth first, taking first the progenitor that shares the most particles. `gap` says why a link skips snapshots: `unreadable`, `vanished` (a readable one had no match) or `hidden` (one had a match, which `--flybys` passed over). Each reason that applies is given, in the order `unreadable+vanished+hidden`.
 
 On four cores, 300 snapshots with 2 million clumped particles each, and 3.4 million clumps in all, took 20 s and 580 MB with `cat` as the finder.
+
+## Mergers and flybys
+A clump's *first progenitor* is the one that its tree takes first: most shared, then latest snapshot, then lowest number. Each of its other progenitors is one *merger*.
+
+`--flybys` starts from the *plain* links, which the run would give without it, and can move only the link of a merger. It looks at that clump's best match in each readable snapshot after its plain descendant's, within `--look-ahead` of the clump itself. The earliest that has no progenitor in the plain links becomes its descendant. Several clumps may move to the same one, and then they merge there.
+
+So a clump stays a merger if it comes out too late, leaves most of its particles in the host, or comes out as a clump that already has a progenitor. For long passages, raise `--look-ahead`. That holds more lists in memory, and makes more comparisons. On snapshots like those above, with 4% of the galaxies inside another, both options together took 24 s and 550 MB, about the same as neither. With `--look-ahead 10` they took 56 s and 900 MB.
+
+In this example, clump 2 of snapshot 1 passes through clump 1:
+
+    tmp/galaxy-trees --finder cat --flybys --encounters --out tmp/flyby example/flyby_*
+
+Its row in trees.txt is `1 1 2 3 3 2 2 hidden`, and the command prints this. Without `--flybys`, the kind would be `merger`.
+
+    # kind snapshot clump peak host_snapshot host_clump host_peak shared
+    flyby 1 2 5 2 1 8 3
+
+- There's a `merger` row for each merger in trees.txt. Its host is its descendant.
+- There's a `flyby` row for each moved link, with the plain descendant as its host, if that host shared at least half as many particles as the moved link does. Fewer are just strays.
+- `shared` is what the clump shares with that host.
+- `peak` is the greatest `particles` of the clump, its first progenitor, that one's first progenitor and so on, in trees.txt. `host_peak` is the peak of the host's first progenitor.
+- Rows are in rising order of `host_snapshot`, `host_clump`, `snapshot` and `clump`. The heading is printed even if there are none.
+
+The list is printed once trees.txt is in place, even if some snapshots were unreadable. If it can't be printed whole, as on a full disk or after `| head`, the trees stay and the exit code is 1.
 
 ## What's proved, and what's tested
 Proved, of the lists that a run has read:
 - Each listed particle counts for exactly one clump of its snapshot: the smallest that lists it, and then the lowest number. Gathering the clumps' particles and sizes for that choice is only tested.
-- A link between two identical lists leads from a clump to itself, so it's never a merger.
-- A clump's descendant is in the first readable snapshot within the look-ahead that has a match. It's the clump there that shares the most particles, by an exact count of those that count for both, and the lowest number wins a tie. A clump has no descendant only if none of those snapshots has a match. src/descent.stet states this rule.
-- Two finished runs with the same lists, `--look-ahead` and `--min-shared` have the same clumps and links, whichever jobs finished first and however many ran at once. Under `--timeout`, a busy machine can still change which snapshots are readable.
+- A link between two identical lists leads from a clump to itself, so a run of identical snapshots shows no merger.
+- A clump's plain descendant is in the first readable snapshot within the look-ahead that has a match. It's the clump there that shares the most particles, by an exact count of those that count for both, and the lowest number wins a tie. A clump has no descendant only if none of those snapshots has a match. src/descent.stet states this rule.
+- Without `--flybys`, no link is moved. With it, just the mergers that come out again are moved, each to the earliest match that the rule above allows, with its exact count.
+- `--flybys` makes no clump a merger that wasn't one, and each first progenitor keeps its link and stays first.
+- The list that's worked out from the trees has each of their mergers exactly once, and each moved link that's more than strays exactly once, with the right host and `shared`, and nothing else.
+- Two finished runs with the same lists, `--look-ahead`, `--min-shared` and `--flybys` have the same clumps and links, and the same hosts for the moved links, whichever jobs finished first and however many ran at once. Under `--timeout`, a busy machine can still change which snapshots are readable.
 - Every listed clump is in exactly one tree, once. A tree begins with a clump that has no descendant, and holds just the clumps whose links lead there.
-- The kind of gap that's worked out for a link names each reason that applies, and is none only between neighbors.
+- The kind of gap that's worked out for a link names each reason that applies, and is none only between neighbors. For a moved link, the snapshots that are noted as passed over are just those with a match. Handing them to that step is only tested.
 
 Proved, of the way that it runs:
 - A snapshot only counts as readable if each program that was run on it exited with 0 and left nothing that had to be killed, and its list is empty or ends with a line feed. A fetched one only counts as read or unreadable once the folder for its copy has been removed, after its programs have run.
@@ -69,17 +98,20 @@ Proved, of the way that it runs:
 - Until the schedule is done, it has a job to start or one to wait for, and it can only start so many.
 - The command itself never reads a snapshot's contents, or a copy's. It only looks up their names.
 - Rows are only written once every snapshot is in and every search is over.
+- The encounters are only printed after trees.txt has been saved, and a run that can't print them fails.
 
-Apart from that line feed, these proofs begin with a list's numbers once they've been read, and end with each tree's clumps in memory. They don't follow a job through the workers' queues, and don't rule out a panic or a lack of memory.
+Apart from that line feed, these proofs begin with a list's numbers once they've been read, and end with each tree's clumps and the encounters in memory. They don't follow a job through the workers' queues, and don't rule out a panic or a lack of memory.
 
 Checked at run time:
 - A list's clumps are in order before it's compared.
-- Each result that a worker returns is for a job that's under way. A comparison's is for the right two lists, lost clumps and `--min-shared`.
+- Each result that a worker returns is for a job that's under way. A comparison's is for the right two lists, sought clumps and `--min-shared`.
+- Under `--flybys`, each merger was looked for in every snapshot that decides its link. To save work, a clump isn't followed if no rival could share as much with its descendant.
 - The command itself can write only trees.txt, its lock file and its scratch folder. Your finder and fetcher have your own rights.
 
 Only tested:
 - Reading the finder's output, which includes each clump's count of particles.
 - The text of trees.txt, and the order of its trees and branches. Runs with random delays, and with jobs that finish in random orders, are compared row by row with a plain model.
+- The peak masses, and the text and order of the list of encounters. They're compared with the same model.
 - The workers do every job that they're handed, so a run ends if your programs do.
 - Each copy goes in a folder of its own, and is what the finder is given.
 - The options' defaults, the exit codes, and that your snapshots are left as they were, however they're named.
