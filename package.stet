@@ -4,5 +4,5 @@ stet 55 sha384:26ddffcae810c9e652173bd82c143449b901fbec22662ef3d37be99e9c436ea6b
 limits src/main.stet
   // It looks up where each snapshot's name leads, and `args` would deny some of those lookups.
   may read anything
-  may edit $--out/trees.txt, $--out/.galaxy-trees.lock, $--out/.galaxy-trees.scratch
+  may edit $--out/trees.txt, $--out/.galaxy-trees.lock, $--out/.galaxy-trees.scratch, $--out/galaxy-trees.kept
   may run $--finder *, $--fetch *

@@ -60,6 +60,22 @@ fn snapshot_within(snapshots: [SnapshotName], doomed: Path) -> SnapshotName? {
   none
 }
 
+// Returns a snapshot whose name leads into `folder`, or through it, since a kept copy may be a link
+// to somewhere else. The folder needn't exist yet, as the run itself may make it.
+fn snapshot_through(snapshots: [SnapshotName], folder: Path) -> SnapshotName? {
+  for snapshot in snapshots {
+    if io.is_within(snapshot.path(), folder) catch _ { false } { return snapshot }
+
+    var parent = snapshot.setting()
+    for _ in snapshot.text().split('/') {
+      parent = parent.parent_folder()
+      if io.is_same_file("{parent}", folder) catch _ { false } { return snapshot }
+    }
+  }
+
+  none
+}
+
 // The trees were written, but they bridge a snapshot that the user may want to look at.
 const exit_some_unreadable: u8 = 3
 
@@ -94,6 +110,7 @@ fn build_trees(options: Options) -> u8 {
   claim never uses files except [
     io.exists,
     io.is_within,
+    io.is_same_file,
     io.make_folders,
     io.lock,
     copies.remove,
@@ -106,8 +123,10 @@ fn build_trees(options: Options) -> u8 {
   out = options.out.path()
   scratch: Path = "{out}/.galaxy-trees.scratch"
   output: Path = "{out}/trees.txt"
-  at_risk =
-    snapshot_within(options.snapshots, scratch) else snapshot_within(options.snapshots, output)
+  kept: Path = "{out}/galaxy-trees.kept"
+  at_risk = snapshot_within(options.snapshots, scratch)
+    else snapshot_within(options.snapshots, output)
+    else snapshot_through(options.snapshots, kept)
   if at_risk is some(snapshot) {
     return cli.report(
       cli.invalid("galaxy-trees", "{snapshot} is among the files that a run removes or replaces")
@@ -119,7 +138,8 @@ fn build_trees(options: Options) -> u8 {
     fail error.other("another run is using {options.out}")
   }
 
-  // Copies that a killed run left behind would be on top of this run's limit.
+  // Copies that an earlier run kept or left behind would be on top of this run's limit.
+  copies.remove(kept)
   copies.remove(scratch)
 
   (trees, moves) = Pipeline {

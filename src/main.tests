@@ -474,8 +474,10 @@ test "a second run in the same folder is refused" {
     lists("a", "1: 1\n", 10s)
     first = start_command("--finder fof --out out a")
     wait(1s)
+    write_file("out/galaxy-trees.kept/7/h", "particles")
     expect build("a")
       == CommandResult { exit_code: 1, stderr: "galaxy-trees: another run is using out\n" }
+    expect read_file("out/galaxy-trees.kept/7/h") == "particles"
     expect first.wait_for_exit(1m) == 0 and rows() == ["0 0 1 1 -1 -1 0 -"]
   })
 }
@@ -579,6 +581,10 @@ test "wherever a snapshot is and however it's named, it's kept, and only refused
   (folder, file, exit_code) = each(
     ("out/.galaxy-trees.scratch", "h", 2),
     ("out/.galaxy-trees.scratch/1", "h", 2),
+    ("out/galaxy-trees.kept", "h", 2),
+    ("out/galaxy-trees.kept/1", "h", 2),
+    ("other/galaxy-trees.kept/1", "h", 0),
+    ("out/galaxy-trees.kept-1", "h", 0),
     ("out", "trees.txt", 2),
     ("out", "trees.txt.1", 0),
     ("out/.galaxy-trees.scratch-1", "h", 0),
@@ -593,6 +599,35 @@ test "wherever a snapshot is and however it's named, it's kept, and only refused
     Exec.register("fof", Script {})
     result = run_command("--finder fof {options} a {name_for(folder, file)} b")
     expect read_file("{folder}/{file}") == "particles" and result.exit_code == exit_code
+  })
+}
+
+test "a snapshot is refused if it's a kept link, or a copy that this run might keep" {
+  name = each("0/link", "0/link/h", "1/b")
+  with_tool(() => {
+    write_file("archive/h", "particles")
+    if name != "1/b" {
+      io.make_folders("out/galaxy-trees.kept/0")
+      file_details.make_symlink("/here/archive", "out/galaxy-trees.kept/0/link")
+    }
+
+    result = build("a b out/galaxy-trees.kept/{name}")
+    expect result.exit_code == 2 and result.stderr.contains("is among the files that a run")
+    expect io.exists("out/galaxy-trees.kept/0/link") == (name != "1/b")
+  })
+}
+
+test "an earlier run's kept copies are removed before anything is run, even if they're read-only" {
+  option = each("", "--fetch get")
+  with_tool(() => {
+    write_file("out/galaxy-trees.kept/7/h/part.0", "particles")
+    file_details.chmod("out/galaxy-trees.kept/7/h", 0o555)
+    Exec.register("get", Script { steps: [:sleep(1m)] })
+    Exec.register("fof", Script { steps: [:sleep(1m)] })
+    process = start_command("--finder fof {option} --out out a")
+    wait(1s)
+    expect not io.exists("out/galaxy-trees.kept")
+    expect process.wait_for_exit(3m) == 0
   })
 }
 
