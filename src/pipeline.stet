@@ -66,7 +66,7 @@ pub spec fn Pipeline.is_followed_by(self, progress: Progress) -> Bool {
 
 fn Pipeline.perform(self, job: Job) -> Outcome {
   match job {
-    :find(snapshot) => @find(snapshot)
+    :find(turn) => @find(turn.snapshot)
     :compare(question) =>
       :compared(cores.compute(() => question.answer()) else fail error.other("interrupted"))
   }

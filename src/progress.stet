@@ -9,7 +9,7 @@ import ./descent {
 import ./flybys { Sightings }
 import ./forest { Forest, Moves, Node, Place, Snapshot }
 import ./matching { Match, MinShared, are_best_matches }
-import ./schedule { Comparison, Limits, Schedule, Stage, has_job_under_way, steps_left }
+import ./schedule { Comparison, Limits, Schedule, Stage, Turn, has_job_under_way, steps_left }
 
 pub data Question { comparison: Comparison, sought: Set<ClumpId>, min_shared: MinShared }
 
@@ -26,7 +26,7 @@ pub fn Question.answer(self) -> Answer {
   Answer { question: self, matches }
 }
 
-pub type Job = find(snapshot: Int) | compare(Question)
+pub type Job = find(Turn) | compare(Question)
 
 pub type Outcome =
   | found(snapshot: Int, list: Frozen<Catalog>)

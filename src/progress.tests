@@ -6,7 +6,7 @@ import ./report
 fn perform(job: Job, universe: Universe) -> Outcome {
   match job {
     :compare(question) => :compared(question.answer())
-    :find(snapshot) => {
+    :find(Turn { snapshot, .. }) => {
       sky = universe.skies[snapshot]
       if sky.members is none { return :unreadable(snapshot, "damaged") }
       :found(snapshot, Frozen.of(catalog.parse(sky.listing())))
@@ -105,7 +105,7 @@ test "flybys add no merger and break no main branch, and each merger is listed o
 test "only the answer to a question that's open is accepted" {
   var progress = Progress.new(2, Limits { finders: 1, comparisons: 1, look_ahead: 1 }, 1)
   for listing in ["1: 1\n", "2: 1\n"] {
-    some(:find(snapshot)) = progress.next_job() else panic("a finder is next")
+    some(:find(Turn { snapshot, .. })) = progress.next_job() else panic("a finder is next")
     progress.record(:found(snapshot, Frozen.of(catalog.parse(listing))))
   }
 
@@ -132,7 +132,8 @@ fn questions(listings: [Str], min_shared: MinShared, follows_flybys: Bool) -> Li
   var asked = List<Text>()
   while progress.next_job() is some(job) {
     match job {
-      :find(at) => progress.record(:found(at, Frozen.of(catalog.parse(listings[at]))))
+      :find(Turn { snapshot: at, .. }) =>
+        progress.record(:found(at, Frozen.of(catalog.parse(listings[at]))))
       :compare(question) => {
         Comparison { source, target, .. } = question.comparison
         asked.push("{source}>{target} {question.sought.keys()}")

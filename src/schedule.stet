@@ -8,7 +8,7 @@ import ./catalog { Catalog }
 pub type Limit = Int where it >= 1, "has to be at least 1"
 
 pub data Limits {
-  finders: Limit,      // how many snapshots may be with the finder at once
+  finders: Limit,      // how many snapshots may be with the finder or kept at once
   comparisons: Limit,  // how many comparisons may run at once
   look_ahead: Limit,   // how many readable snapshots one search may try
 }
@@ -24,13 +24,18 @@ pub type Stage =
 
 pub data Comparison { source: Int, target: Int, earlier: Frozen<Catalog>, later: Frozen<Catalog> }
 
+// A snapshot to give to the finder. It may take the place of a kept copy, which has to go first.
+pub data Turn { snapshot: Int, displaced: Int? }
+
 pub type Schedule {
   pub readonly limits: Limits,
   pub readonly stages: List<Stage>,
   pub readonly lists: List<Frozen<Catalog>?>,
+  // The unreadable snapshots whose copies are still on disk, in rising order.
+  pub readonly kept: List<Int> = [],
 }
   claim @lists.size == @stages.size
-  claim @stages.count(stage => stage is :finding) <= @limits.finders
+  claim @stages.count(stage => stage is :finding) + @kept.size <= @limits.finders
   claim @stages.count(stage => stage is :comparing(_)) <= @limits.comparisons
   claim searches_are_sound(@stages, @limits.look_ahead)
   claim no_search_is_exhausted(@stages)
@@ -156,30 +161,39 @@ pub proof fn is_never_stuck(schedule: Schedule) {
 
 // Returns a snapshot to give to the finder. None starts while a comparison is ready, since lists
 // would pile up in memory if the finder were faster than the comparisons.
-pub fn Schedule.start_finder(edit self) -> Int? {
+pub fn Schedule.start_finder(edit self) -> Turn? {
   // A finder starts whenever there's room for it, unless it gives way to a comparison.
   claim (result is not none)
     == ((old @stages).has(:waiting)
-      and (old @stages).count(stage => stage is :finding) < @limits.finders
+      and ((old @stages).count(stage => stage is :finding) + (old @kept).size < @limits.finders
+        or (old @kept).size == @limits.finders)
       and not has_ready_comparison(old @stages))
   claim match result {
-    some(snapshot) => (old @stages).find(:waiting) == snapshot
+    some(Turn { snapshot, .. }) => (old @stages).find(:waiting) == snapshot
       and @stages == (old @stages).with_item_at(snapshot, :finding)
     none => @stages == old @stages
   }
 
   claim result is none or steps_left(@stages) < steps_left(old @stages)
 
-  if @stages.count(stage => stage is :finding) >= @limits.finders { return none }
+  // The run would never end if kept copies had every place, so the latest gives up its own.
+  is_blocked = @kept.size == @limits.finders
+  taken = @stages.count(stage => stage is :finding) + @kept.size
+  if taken >= @limits.finders and not is_blocked { return none }
   if ready_comparison(@stages) is not none { return none }
 
   snapshot = try @stages.find(:waiting)
   @stages[snapshot] = :finding
-  snapshot
+  Turn { snapshot, displaced: if is_blocked { @kept.pop() } else { none } }
 }
 
-// `list` is none if the snapshot was unreadable.
-pub fn Schedule.finish_finder(edit self, snapshot: Int, take list: Frozen<Catalog>?) {
+// `list` is none if the snapshot was unreadable. A copy that's kept goes on taking up its place.
+pub fn Schedule.finish_finder(
+  edit self,
+  snapshot: Int,
+  take list: Frozen<Catalog>?,
+  is_kept: Bool = false,
+) {
   require @stages.get(snapshot) is some(:finding)
   claim steps_left(@stages) < steps_left(old @stages)
   claim @limits == old @limits
@@ -194,6 +208,11 @@ pub fn Schedule.finish_finder(edit self, snapshot: Int, take list: Frozen<Catalo
 
   @stages[snapshot] = if list is none { :unreadable } else { :searching(snapshot + 1) }
   @lists[snapshot] = list
+  if is_kept {
+    @kept.push(snapshot)
+    @kept.sort()
+  }
+
   settle(edit @stages, edit @lists, @limits.look_ahead)
 }
 

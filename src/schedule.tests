@@ -50,12 +50,28 @@ test "a search waits for a slow snapshot, and bridges it if it's unreadable" {
 
 test "finders wait while comparisons are behind" {
   var schedule = Schedule.new(9, Limits { finders: 1, comparisons: 1, look_ahead: 1 })
-  while schedule.start_finder() is some(snapshot) {
+  while schedule.start_finder() is some(Turn { snapshot, .. }) {
     schedule.deliver([snapshot])
     _ = schedule.start_comparison()
   }
 
   expect schedule.held() == [0, 1, 2]
+}
+
+test "a kept copy takes up a place, and only gives it up when nothing else will" {
+  var schedule = Schedule.new(4, Limits { finders: 2, comparisons: 1, look_ahead: 1 })
+  while schedule.start_finder() is not none {}
+  schedule.finish_finder(1, none, is_kept: true)
+  expect schedule.start_finder() is none
+
+  schedule.finish_finder(0, none, is_kept: true)
+  expect schedule.start_finder() == Turn { snapshot: 2, displaced: 1 }
+  expect schedule.start_finder() is none
+
+  schedule.deliver([2])
+  expect schedule.start_finder() == Turn { snapshot: 3, displaced: none }
+  schedule.finish_finder(3, none, is_kept: true)
+  expect schedule.start_finder() is none and schedule.kept == [0, 3]
 }
 
 type Few = Int where 1 <= it <= 4
@@ -91,7 +107,7 @@ test "jobs that finish in any order lead to the same comparisons" (
       made.push((source, target))
     }
 
-    while schedule.start_finder() is some(snapshot) { running.push(snapshot) }
+    while schedule.start_finder() is some(turn) { running.push(turn.snapshot) }
     expect 1 <= running.size <= finders + comparisons
 
     snapshot = running.remove(Sim.below(running.size))
@@ -107,4 +123,36 @@ test "jobs that finish in any order lead to the same comparisons" (
 
   expect running.is_empty() and schedule.held().is_empty()
   expect made.sorted_by(pair => pair.0) == expected_comparisons(fates, look_ahead)
+}
+
+test "copies never overfill the disk, and the same ones are kept whichever finder ends first" (
+  are_readable: List<Bool>,
+  finders: Few,
+) {
+  count = are_readable.size
+  var schedule = Schedule.new(count, Limits { finders, comparisons: 1, look_ahead: 1 })
+  var running = List<Int>(), on_disk = List<Int>()
+  while not schedule.is_done() {
+    while schedule.start_finder() is some(Turn { snapshot, displaced }) {
+      on_disk.retain(held => displaced != held)
+      on_disk.push(snapshot)
+      running.push(snapshot)
+      expect on_disk.size <= finders
+    }
+
+    snapshot = running.remove(Sim.below(running.size))
+    if are_readable[snapshot] {
+      on_disk.retain(held => held != snapshot)
+      schedule.deliver([snapshot])
+    } else {
+      schedule.finish_finder(snapshot, none, is_kept: true)
+    }
+
+    _ = schedule.compare_all(is_seeking: false)
+  }
+
+  // The last snapshot needs a place too, so the others can't have them all.
+  unreadable = List.filled_by(count, i => i).filter(i => not are_readable[i])
+  expected = unreadable.filter(i => i == count - 1 or unreadable.first_items(finders - 1).has(i))
+  expect schedule.kept == expected and on_disk == expected
 }
