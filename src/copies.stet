@@ -1,4 +1,4 @@
-// Removes fetched copies, whatever modes the fetcher gave them.
+// Removes or moves fetched copies, whatever modes the fetcher gave them.
 import file_details
 import io
 
@@ -18,6 +18,14 @@ pub fn remove(folder: Path) {
     if io.stat_no_follow(folder) is some(top) { make_folders_writable(folder, top.device) }
     io.remove_tree(folder, durable: false)
   }
+}
+
+// Moves a copy's folder to `parent/number`, in one step, and changes nothing that's in it.
+pub fn move(folder: Path, parent: Path, number: Int) {
+  claim never uses files except [io.make_folders, io.rename]
+
+  io.make_folders(parent, durable: false)
+  io.rename(folder, "{parent}/{number}", durable: false)
 }
 
 // It leaves files, links and other disks alone, since any of those could be an original.

@@ -4,14 +4,23 @@ import cores
 import error
 import exec { any_argument }
 import io
+import printf
 import ./catalog { Catalog }
 import ./copies
 
-// Fetched snapshots go in `scratch`, each in a folder of its own.
-pub data Finder { program: cli.Setting, fetcher: cli.Setting?, scratch: Path, timeout: Duration }
+// Fetched snapshots go in `scratch`, each in a folder of its own. If the finder fails on one and
+// `keeps_unreadable` is set, that folder is moved to `kept`.
+pub data Finder {
+  program: cli.Setting,
+  fetcher: cli.Setting?,
+  scratch: Path,
+  kept: Path,
+  keeps_unreadable: Bool,
+  timeout: Duration,
+}
 
 // The snapshot gave no usable list. It's bridged, whereas any other failure ends the run.
-pub data Unreadable { reason: Text }
+pub data Unreadable { reason: Text, is_kept: Bool = false }
 
 pub fn Finder.list_clumps(self, number: Int, snapshot: Str) -> Frozen<Catalog> {
   // A snapshot only counts as readable if neither program failed, and what was printed was parsed.
@@ -20,39 +29,67 @@ pub fn Finder.list_clumps(self, number: Int, snapshot: Str) -> Frozen<Catalog> {
   claim before catalog.parse(parsed) { last output_of("finder", _, _) returned parsed }
 
   // A fetched snapshot gives up its place only once its folder is gone, and nothing can refill it.
-  claim if @fetcher is not none and (succeeds or fails Unreadable(_)) { copies.remove returned _ }
+  claim if @fetcher is not none and (succeeds or fails Unreadable { is_kept: false, .. }) {
+    copies.remove returned _
+  }
+
   claim before output_of(_, _, _) { copies.remove never called }
 
-  listing = match @fetcher {
-    some(fetcher) => @run_on_copy(fetcher, snapshot, "{@scratch}/{number}")
+  match @fetcher {
+    some(fetcher) => @run_on_copy(fetcher, snapshot, number, "{@scratch}/{number}")
     none => @run_on(snapshot)
   }
-
-  parsed = cores.compute(() => Frozen.of(catalog.parse(listing))) catch bad {
-    fail Unreadable { reason: "line {bad.number} of the finder's output: {bad.problem.message}" }
-  }
-
-  parsed else fail error.other("interrupted")
 }
 
-// The copy has to be gone before another snapshot takes its place, so a failure to remove it ends
-// the run, even if the snapshot was merely unreadable.
-fn Finder.run_on_copy(self, fetcher: cli.Setting, snapshot: Str, folder: Path) -> List<u8> {
-  claim if succeeds or fails Unreadable(_) { io.remove_tree(path: folder) returned _ }
+// A copy that isn't kept has to be gone before another snapshot takes its place, so a failure to
+// remove it ends the run, even if the snapshot was merely unreadable.
+fn Finder.run_on_copy(
+  self,
+  fetcher: cli.Setting,
+  snapshot: Str,
+  number: Int,
+  folder: Path,
+) -> Frozen<Catalog> {
+  claim if succeeds or fails Unreadable { is_kept: false, .. } {
+    io.remove_tree(path: folder) returned _
+  }
 
   io.make_folders(folder, durable: false)
   fetched = "{exec.path_argument(folder)}/{name_of_copy(snapshot)}"
   fetch: Command = "{fetcher.setting()} {any_argument(snapshot)} {any_argument(fetched)}"
-  listing = {
+  var may_keep = false
+  list = {
     _ = output_of("fetcher", fetch, @timeout)
+    may_keep = @keeps_unreadable
     @run_on(fetched)
   } catch e {
+    if e is Unreadable(why) and may_keep and @keep(snapshot, number, folder) {
+      fail Unreadable { ..why, is_kept: true }
+    }
+
     as_cleanup(() => copies.remove(folder))
     fail e
   }
 
   as_cleanup(() => copies.remove(folder))
-  listing
+  list
+}
+
+// Returns false if the copy is still in `folder`. That mustn't change how the run ends.
+fn Finder.keep(self, snapshot: Str, number: Int, folder: Path) -> Bool {
+  as_cleanup(() => copies.move(folder, @kept, number)) catch e {
+    io.print_error("{snapshot}: can't keep its copy: {e}")
+    return false
+  }
+
+  true
+}
+
+pub fn Finder.remove_kept(self, number: Int) { as_cleanup(() => copies.remove("{@kept}/{number}")) }
+
+pub fn Finder.report_kept(self, number: Int, snapshot: Str) {
+  path: Path = "{@kept}/{number}/{name_of_copy(snapshot)}"
+  io.print_error("kept {printf.replace_control_chars(exec.path_argument(path))}")
 }
 
 // A copy keeps its snapshot's name, from which a finder may take the format or the number.
@@ -64,8 +101,13 @@ expect name_of_copy("tape:run/snap_7.hdf5") == "snap_7.hdf5"
 expect name_of_copy("../snapdir_7/") == "snapdir_7"
 expect name_of_copy("..") == "snapshot"
 
-fn Finder.run_on(self, snapshot: Str) -> List<u8> {
-  output_of("finder", "{@program.setting()} {any_argument(snapshot)}", @timeout)
+fn Finder.run_on(self, snapshot: Str) -> Frozen<Catalog> {
+  listing = output_of("finder", "{@program.setting()} {any_argument(snapshot)}", @timeout)
+  parsed = cores.compute(() => Frozen.of(catalog.parse(listing))) catch bad {
+    fail Unreadable { reason: "line {bad.number} of the finder's output: {bad.problem.message}" }
+  }
+
+  parsed else fail error.other("interrupted")
 }
 
 fn output_of(role: Str, command: Command, timeout: Duration) -> List<u8> {

@@ -20,14 +20,15 @@ data Options {
   finder: cli.Setting,        // prints a snapshot's clumps, as lines of "CLUMP: PARTICLE..."
   fetch: cli.Setting?,        // copies a snapshot to disk, given its name and a destination
   out: cli.File,              // where to write trees.txt and keep fetched snapshots
-  on_disk: Limit = 3,         // how many snapshots to work on at once
+  on_disk: Limit = 3,         // how many snapshots to work on or keep at once
   comparisons: Limit = 2,     // how many comparisons to run at once
   look_ahead: Limit = 3,      // how many readable snapshots to search for a descendant
   min_shared: MinShared = 1,  // how many shared particles a link needs
   timeout: Timeout?,          // call a snapshot unreadable if a program takes longer on it
   flybys: Bool,               // follow a merger that comes out of its host again
   encounters: Bool,           // print a list of the mergers and flybys
-}
+  keep_unreadable: Bool,      // keep the copies that the finder fails on, within --on-disk
+} where not @keep_unreadable or @fetch is not none, "--keep-unreadable needs --fetch"
 
 Options is cli.Cli {
   snapshots as "SNAPSHOT"
@@ -76,6 +77,11 @@ fn snapshot_through(snapshots: [SnapshotName], folder: Path) -> SnapshotName? {
   none
 }
 
+// The folder is left empty if its only copy had to give way. That's no reason for a run to fail.
+fn tidy(kept: Path) {
+  _ = as_cleanup(() => io.remove_folder_if_empty(kept, durable: false)) catch _ {}
+}
+
 // The trees were written, but they bridge a snapshot that the user may want to look at.
 const exit_some_unreadable: u8 = 3
 
@@ -114,6 +120,8 @@ fn build_trees(options: Options) -> u8 {
     io.make_folders,
     io.lock,
     copies.remove,
+    copies.move,
+    io.remove_folder_if_empty,
     io.save_with,
     exec.run,
   ]
@@ -142,19 +150,28 @@ fn build_trees(options: Options) -> u8 {
   copies.remove(kept)
   copies.remove(scratch)
 
-  (trees, moves) = Pipeline {
+  pipeline = Pipeline {
     snapshots,
     finder: Finder {
       program: options.finder,
       fetcher: options.fetch,
       scratch,
+      kept,
+      keeps_unreadable: options.keep_unreadable,
       timeout: options.timeout else forever,
     },
     limits: Limits { finders: on_disk, comparisons, look_ahead },
     min_shared,
     follows_flybys: options.flybys,
-  }.run().finish()
+  }
 
+  progress = pipeline.run() catch e {
+    tidy(kept)
+    fail e
+  }
+
+  tidy(kept)
+  (trees, moves) = progress.finish()
   copies.remove(scratch)
 
   unreadable = trees.snapshots.count(snapshot => snapshot is :unreadable(_))

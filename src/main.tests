@@ -721,6 +721,111 @@ test "a copy is removed whatever its modes, and the archive keeps its own" (mode
   })
 }
 
+fn scratch_copy(number: Int) -> Text { "out/.galaxy-trees.scratch/{number}/s{number}" }
+
+// Starts a run on s0, s1 and so on, with a script for the finder on each. A fetch takes 10 s.
+fn start_fetching(finders: [Script], options: Str) -> scenarios.HostProcess {
+  Exec.register("get", Script { steps: [:sleep(10s)] })
+  for number, script in finders { Exec.register("fof", script, [scratch_copy(number)]) }
+  names = List.filled_by(finders.size, number => "s{number}")
+  start_command("--finder fof --fetch get --out out {options} {names.join(" ")}")
+}
+
+fn folders_in(parent: Path) -> List<Text> {
+  io.list_names(parent) catch io.Error { reason: :missing, .. } { [] }
+}
+
+// Scripts can't write files, so this writes each copy for the fetcher, and a log beside it. Returns
+// the most snapshots that were on disk at once.
+fn supply_copies(seconds: Int) -> Int {
+  var most = 0
+  for _ in 0..seconds {
+    wait(1s)
+    fetched = folders_in("out/.galaxy-trees.scratch")
+    most = max(most, fetched.size + folders_in("out/galaxy-trees.kept").size)
+    for number in fetched {
+      write_file("out/.galaxy-trees.scratch/{number}/s{number}", "particles {number}")
+      write_file("out/.galaxy-trees.scratch/{number}/log", "log {number}")
+    }
+  }
+
+  most
+}
+
+// Just these snapshots' copies are kept, each with its log, and reported in this order.
+fn expect_kept(numbers: [Int], stderr: Str) {
+  expect stderr.lines().filter(line => line.starts_with("kept")).join("\n")
+    == numbers.map(number => "kept out/galaxy-trees.kept/{number}/s{number}").join("\n")
+  expect io.exists("out/galaxy-trees.kept") == not numbers.is_empty()
+  expect folders_in("out/galaxy-trees.kept") == numbers.map(number => "{number}").sorted()
+  for number in numbers {
+    expect read_file("out/galaxy-trees.kept/{number}/s{number}") == "particles {number}"
+    expect read_file("out/galaxy-trees.kept/{number}/log") == "log {number}"
+  }
+}
+
+fn readable() -> Script { Script { steps: [:stdout("1: 1\n")] } }
+
+test "a copy is kept with its log, however the finder failed on it" {
+  finder = each(
+    Script { code: 1 },
+    Script { steps: [:sleep(1h)] },
+    Script { steps: [:stdout("junk\n")] },
+    Script { steps: [:stdout("1: 1")] },
+  )
+  with_tool(() => {
+    process = start_fetching([readable(), finder, readable()], "--keep-unreadable --timeout 20s")
+    _ = supply_copies(5)
+    expect process.wait_for_exit(1m) == 3
+      and rows() == ["0 2 1 1 -1 -1 0 -", "0 0 1 1 2 1 1 unreadable"]
+    expect_kept([1], process.stderr())
+  })
+}
+
+test "nothing is kept of a snapshot that's readable, or that the fetcher failed on" {
+  fetcher = each(Script { steps: [:sleep(10s)], code: 1 }, Script { steps: [:sleep(1h)] })
+  with_tool(() => {
+    Exec.register("get", fetcher, ["s1"])
+    process = start_fetching([readable(), Script { code: 1 }], "--keep-unreadable --timeout 20s")
+    _ = supply_copies(5)
+    expect process.wait_for_exit(1m) == 3 and saved().contains("(s1): unreadable: the fetcher")
+    expect_kept([], process.stderr())
+  })
+}
+
+test "kept copies are reported in order once the last is in, even if none was readable" {
+  with_tool(() => {
+    finders =
+      List.filled_by(12, number => Script { steps: [:sleep(1s * (24 - 2 * number))], code: 1 })
+    process = start_fetching(finders, "--keep-unreadable --on-disk 12")
+    _ = supply_copies(33)
+    expect io.exists("out/galaxy-trees.kept/1/s1") and not process.stderr().contains("kept")
+    expect process.wait_for_exit(1m) == 1 and saved() == "old trees"
+    expect_kept(List.filled_by(12, number => number), process.stderr())
+  })
+}
+
+test "a copy that gives way to the next snapshot is said to be removed, and isn't reported as kept" {
+  with_tool(() => {
+    process = start_fetching([Script { code: 1 }, readable()], "--keep-unreadable --on-disk 1")
+    expect supply_copies(30) == 1 and process.wait_for_exit(1m) == 3
+    expect process.stderr().contains("s0: removed its copy, to stay within --on-disk 1\n")
+    expect_kept([], process.stderr())
+  })
+}
+
+test "the help shows --keep-unreadable, which needs --fetch" {
+  with_tool(() => {
+    expect run_command("--help").stdout.contains("--keep-unreadable")
+    write_file("out/galaxy-trees.kept/7/h", "particles")
+    result = build("--keep-unreadable a b")
+    expect result.exit_code == 2
+      and result.stderr.contains("needs --fetch")
+      and Exec.calls.is_empty()
+    expect read_file("out/galaxy-trees.kept/7/h") == "particles"
+  })
+}
+
 test "a run that's stopped leaves the old trees, and blames no snapshot" {
   with_tool(() => {
     lists("a", "1: 1\n")

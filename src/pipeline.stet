@@ -8,7 +8,7 @@ import tasks
 import ./finder { Finder, Unreadable }
 import ./matching { MinShared }
 import ./progress { Job, Outcome, Progress }
-import ./schedule { Limits }
+import ./schedule { Limits, Turn }
 
 pub data Pipeline {
   snapshots: List<Text>,
@@ -36,9 +36,13 @@ pub fn Pipeline.run(self) -> Progress {
             }
 
             :ok(outcome) = queue.pop(outcomes) else return
+            is_snapshot = outcome is not :compared(_)
 
             // allow(slow-guard): checking an answer takes one pass over its snapshot's clumps.
             progress.record(outcome)
+            if is_snapshot and progress.schedule.has_every_snapshot() {
+              for kept in progress.schedule.kept { @finder.report_kept(kept, @snapshots[kept]) }
+            }
           }
 
           queue.close(jobs)
@@ -66,10 +70,18 @@ pub spec fn Pipeline.is_followed_by(self, progress: Progress) -> Bool {
 
 fn Pipeline.perform(self, job: Job) -> Outcome {
   match job {
-    :find(turn) => @find(turn.snapshot)
+    :find(Turn { snapshot, displaced }) => {
+      if displaced is some(kept) { @make_room(kept) }
+      @find(snapshot)
+    }
     :compare(question) =>
       :compared(cores.compute(() => question.answer()) else fail error.other("interrupted"))
   }
+}
+
+fn Pipeline.make_room(self, kept: Int) {
+  @finder.remove_kept(kept)
+  io.print_error("{@snapshots[kept]}: removed its copy, to stay within --on-disk {@limits.finders}")
 }
 
 fn Pipeline.find(self, snapshot: Int) -> Outcome {
@@ -78,7 +90,7 @@ fn Pipeline.find(self, snapshot: Int) -> Outcome {
   claim if succeeds {
     match result {
       :found(number, list) => number == snapshot and Finder.list_clumps returned list
-      :unreadable(number, _) => number == snapshot and Finder.list_clumps failed Unreadable(_)
+      :unreadable(number, _, _) => number == snapshot and Finder.list_clumps failed Unreadable(_)
       :compared(_) => false
     }
   }
@@ -86,7 +98,7 @@ fn Pipeline.find(self, snapshot: Int) -> Outcome {
   name = @snapshots[snapshot]
   list = @finder.list_clumps(snapshot, name) catch Unreadable(e) {
     io.print_error("{name}: unreadable: {e.reason}")
-    return :unreadable(snapshot, e.reason)
+    return :unreadable(snapshot, e.reason, e.is_kept)
   }
 
   io.print_error("{name}: {list.clumps.size.with_noun("clump", "clumps")}")

@@ -30,7 +30,7 @@ pub type Job = find(Turn) | compare(Question)
 
 pub type Outcome =
   | found(snapshot: Int, list: Frozen<Catalog>)
-  | unreadable(snapshot: Int, reason: Text)
+  | unreadable(snapshot: Int, reason: Text, is_kept: Bool)
   | compared(Answer)
 
 pub type Progress {
@@ -166,7 +166,7 @@ pub fn Progress.record(edit self, outcome: Outcome) {
   claim steps_left(@schedule.stages) < steps_left(old @schedule.stages)
   claim @listings == match outcome {
     :found(snapshot, list) => (old @listings).with_item_at(snapshot, :readable(list))
-    :unreadable(snapshot, _) => (old @listings).with_item_at(snapshot, :unreadable)
+    :unreadable(snapshot, _, _) => (old @listings).with_item_at(snapshot, :unreadable)
     :compared(_) => old @listings
   }
 
@@ -177,9 +177,9 @@ pub fn Progress.record(edit self, outcome: Outcome) {
       @listings = proof_only(@listings.with_item_at(snapshot, :readable(list)))
       proof listing_keeps_right(old self, snapshot, @listings, @schedule.stages, @trees)
     }
-    :unreadable(snapshot, reason) => {
+    :unreadable(snapshot, reason, is_kept) => {
       @trees.add_unreadable(snapshot, reason)
-      @schedule.finish_finder(snapshot, none)
+      @schedule.finish_finder(snapshot, none, is_kept)
       @listings = proof_only(@listings.with_item_at(snapshot, :unreadable))
       proof listing_keeps_right(old self, snapshot, @listings, @schedule.stages, @trees)
     }
@@ -235,7 +235,7 @@ fn Progress.followed(self, source: Int) -> List<ClumpId> {
 
 fn Progress.is_waiting_for(self, outcome: Outcome) -> Bool {
   match outcome {
-    :found(snapshot, _) | :unreadable(snapshot, _) =>
+    :found(snapshot, _) | :unreadable(snapshot, _, _) =>
       @schedule.stages.get(snapshot) is some(:finding)
     :compared(Answer { question, .. }) => @schedule.is_running(question.comparison)
       and question.sought == @sought(question.comparison.source)

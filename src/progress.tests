@@ -8,7 +8,7 @@ fn perform(job: Job, universe: Universe) -> Outcome {
     :compare(question) => :compared(question.answer())
     :find(Turn { snapshot, .. }) => {
       sky = universe.skies[snapshot]
-      if sky.members is none { return :unreadable(snapshot, "damaged") }
+      if sky.members is none { return :unreadable(snapshot, "damaged", false) }
       :found(snapshot, Frozen.of(catalog.parse(sky.listing())))
     }
   }

@@ -142,6 +142,10 @@ pub fn Schedule.is_done(self) -> Bool {
   @stages.all(stage => stage is :linked | :unreadable)
 }
 
+pub fn Schedule.has_every_snapshot(self) -> Bool {
+  @stages.all(stage => stage is not :waiting | :finding)
+}
+
 // Until the schedule is done, there's a job to wait for or one to start.
 pub proof fn is_never_stuck(schedule: Schedule) {
   claim schedule.is_done()
