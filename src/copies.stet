@@ -22,10 +22,22 @@ pub fn remove(folder: Path) {
 
 // Moves a copy's folder to `parent/number`, in one step, and changes nothing that's in it.
 pub fn move(folder: Path, parent: Path, number: Int) {
-  claim never uses files except [io.make_folders, io.rename]
+  claim never uses files except [io.make_folders, io.rename, file_details.chmod]
 
   io.make_folders(parent, durable: false)
-  io.rename(folder, "{parent}/{number}", durable: false)
+  destination: Path = "{parent}/{number}"
+  io.rename(folder, destination, durable: false) catch io.Error { reason: :denied, .. } {
+    // A read-only folder can't be given a new parent.
+    file_details.chmod(folder, 0o700)
+    io.rename(folder, destination, durable: false)
+  }
+}
+
+// A folder that can't be listed may have something in it.
+pub fn is_empty(folder: Path) -> Bool {
+  claim never uses files except [io.list_names]
+
+  io.list_names(folder).is_empty() catch e { e.reason is :missing }
 }
 
 // It leaves files, links and other disks alone, since any of those could be an original.

@@ -60,7 +60,9 @@ fn Finder.run_on_copy(
   var may_keep = false
   list = {
     _ = output_of("fetcher", fetch, @timeout)
-    may_keep = @keeps_unreadable
+
+    // A fetcher that wrote nothing is at fault, whatever its exit code.
+    may_keep = @keeps_unreadable and not copies.is_empty(folder)
     @run_on(fetched)
   } catch e {
     if e is Unreadable(why) and may_keep and @keep(snapshot, number, folder) {
@@ -75,8 +77,9 @@ fn Finder.run_on_copy(
   list
 }
 
-// Returns false if the copy is still in `folder`. That mustn't change how the run ends.
+// Returns false if nothing was moved. That mustn't change how the run ends.
 fn Finder.keep(self, snapshot: Str, number: Int, folder: Path) -> Bool {
+  if copies.is_empty(folder) { return false }
   as_cleanup(() => copies.move(folder, @kept, number)) catch e {
     io.print_error("{snapshot}: can't keep its copy: {e}")
     return false
@@ -87,8 +90,11 @@ fn Finder.keep(self, snapshot: Str, number: Int, folder: Path) -> Bool {
 
 pub fn Finder.remove_kept(self, number: Int) { as_cleanup(() => copies.remove("{@kept}/{number}")) }
 
+// It names the copy's folder if the copy itself isn't there, as when the finder has unpacked it.
 pub fn Finder.report_kept(self, number: Int, snapshot: Str) {
-  path: Path = "{@kept}/{number}/{name_of_copy(snapshot)}"
+  folder: Path = "{@kept}/{number}"
+  named: Path = "{folder}/{name_of_copy(snapshot)}"
+  path = [named, folder].first_where(path => io.exists(path) catch _ { false }) else return
   io.print_error("kept {printf.replace_control_chars(exec.path_argument(path))}")
 }
 

@@ -121,6 +121,7 @@ fn build_trees(options: Options) -> u8 {
     io.lock,
     copies.remove,
     copies.move,
+    copies.is_empty,
     io.remove_folder_if_empty,
     io.save_with,
     exec.run,

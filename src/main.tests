@@ -814,6 +814,77 @@ test "a copy that gives way to the next snapshot is said to be removed, and isn'
   })
 }
 
+test "nothing is kept if the fetcher wrote nothing, or the finder left nothing" {
+  was_fetched = each(false, true)
+  with_tool(() => {
+    process = start_fetching([Script { steps: [:sleep(10s)], code: 1 }], "--keep-unreadable")
+    wait(5s)
+    if was_fetched { write_file(scratch_copy(0), "particles") }
+    wait(10s)
+    if was_fetched { remove_file(scratch_copy(0)) } else { write_file("{scratch_copy(0)}.log", "") }
+    expect process.wait_for_exit(1m) == 1
+    expect_kept([], process.stderr())
+  })
+}
+
+test "a copy that has another name is kept, and its folder is reported" {
+  with_tool(() => {
+    process = start_fetching([Script { code: 1 }], "--keep-unreadable")
+    wait(5s)
+    write_file("{scratch_copy(0)}.0", "particles")
+    expect process.wait_for_exit(1m) == 1
+    expect process.stderr().lines().has("kept out/galaxy-trees.kept/0")
+    expect read_file("out/galaxy-trees.kept/0/s0.0") == "particles"
+  })
+}
+
+test "a copy is kept whatever its modes, and they stay as they were" (modes: [Mode; 4]) {
+  with_tool(() => {
+    write_file("archive/a", "particles")
+    Exec.register("get", Script { steps: [:sleep(10s)] })
+    Exec.register("fof", Script { code: 1 })
+    process = start_command("--finder fof --fetch get --out out --keep-unreadable archive/a")
+    wait(1s)
+    write_copy(modes)
+    expect process.wait_for_exit(1m) == 1
+    expect process.stderr().contains("\nkept out/galaxy-trees.kept/0")
+
+    main_host().edit_disk(disk => disk.ignores_modes = true)
+    top: Path = "out/galaxy-trees.kept/0"
+    expect read_file("{top}/a/parts/0") == "particles"
+    expect file_details.metadata("{top}/a/parts/0", follow: false)?.mode == modes[0]
+    expect file_details.metadata("{top}/a/parts", follow: false)?.mode == modes[1]
+    expect file_details.metadata("{top}/a", follow: false)?.mode == modes[2]
+  })
+}
+
+test "a copy that can't be kept is removed, and the run ends as it would have" {
+  denied = each("out/galaxy-trees.kept", "out/galaxy-trees.kept/0")
+  with_tool(() => {
+    process = start_fetching([Script { code: 1 }, readable()], "--keep-unreadable")
+    _ = supply_copies(5)
+    main_host().edit_disk(disk => disk.denied = [denied])
+    expect process.wait_for_exit(1m) == 3 and rows() == ["0 1 1 1 -1 -1 0 -"]
+    main_host().edit_disk(disk => disk.denied = [])
+    expect process.stderr().contains("s0: can't keep its copy: ")
+    expect not io.exists("out/.galaxy-trees.scratch")
+    expect_kept([], process.stderr())
+  })
+}
+
+test "a run that's stopped leaves what it has kept, but not the copies that were in use" {
+  with_tool(() => {
+    finders = [Script { code: 1 }, Script { steps: [:sleep(1h)] }]
+    process = start_fetching(finders, "--keep-unreadable")
+    _ = supply_copies(20)
+    process.signal(:term)
+    expect process.wait_for_exit(1m) == 143 and not process.stderr().contains("kept")
+    expect folders_in("out/galaxy-trees.kept") == ["0"]
+    expect read_file("out/galaxy-trees.kept/0/s0") == "particles 0"
+    expect folders_in("out/.galaxy-trees.scratch").is_empty()
+  })
+}
+
 test "the help shows --keep-unreadable, which needs --fetch" {
   with_tool(() => {
     expect run_command("--help").stdout.contains("--keep-unreadable")
