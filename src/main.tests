@@ -974,3 +974,46 @@ test "whatever fails, trees.txt is the old file or a whole new one" {
     if result.exit_code == 0 { expect rows().size == 6 }
   })
 }
+
+test "keeping copies changes no trees, encounters or exit code, and doesn't overfill the disk" (
+  seed: u64,
+  on_disk: Few,
+) {
+  skies = model.random_skies(seed)
+  universe = Universe { skies, look_ahead: 3, min_shared: 1, flybys: true }
+  unreadable = List.filled_by(skies.size, i => i).filter(i => skies[i].members is none)
+  with_tool(() => {
+    finders = skies.map(sky => Script {
+      steps: [:sleep(1s * Int(sky.seconds)), :stdout(sky.listing())],
+      code: if sky.members is none { 1 } else { 0 },
+    })
+
+    process = start_fetching(finders, "--keep-unreadable --flybys --encounters --on-disk {on_disk}")
+    expect supply_copies(skies.sum(sky => 11 + Int(sky.seconds))) <= on_disk
+    expect process.wait_for_exit(1m) == if unreadable.is_empty() { 0 } else { 3 }
+    expect rows() == universe.rows() and process.stdout() == table_of(universe.encounters())
+    expect_kept(
+      unreadable.filter(i => i == skies.size - 1 or unreadable.first_items(on_disk - 1).has(i)),
+      process.stderr(),
+    )
+  })
+}
+
+test "whichever change to the disk fails, a copy that's reported as kept is there" {
+  failing = each(0..24)
+  with_tool(() => {
+    finders = [Script { code: 1 }, Script { code: 1 }, readable()]
+    process = start_fetching(finders, "--keep-unreadable --on-disk 2")
+    _ = supply_copies(5)
+    main_host().edit_disk(disk => disk.failing_changes = [failing])
+    exit_code = process.wait_for_exit(2m)
+    reported = process.stderr().lines().filter_map(line => copy line.strip_prefix("kept "))
+    for path in reported {
+      expect read_file(path) == "particles {path[path.size - 1..]}"
+    }
+
+    // Unless the run fails, each of the two copies is either kept or said not to be.
+    given_up = process.stderr().count("its copy")
+    expect exit_code == 1 or (exit_code == 3 and reported.size + given_up == 2)
+  })
+}
