@@ -22,6 +22,7 @@ pub fn remove(folder: Path) {
 
 // Moves a copy's folder to `parent/number`, in one step, and changes nothing that's in it.
 pub fn move(folder: Path, parent: Path, number: Int) {
+  claim if succeeds { io.rename(from: folder) returned _ }
   claim never uses files except [io.make_folders, io.rename, file_details.chmod]
 
   io.make_folders(parent, durable: false)

@@ -33,7 +33,16 @@ pub fn Finder.list_clumps(self, number: Int, snapshot: Str) -> Frozen<Catalog> {
     copies.remove returned _
   }
 
-  claim before output_of(_, _, _) { copies.remove never called }
+  claim before output_of(_, _, _) { copies.remove never called and copies.move never called }
+
+  // A copy is only kept on request, if it was fetched and then gave no list.
+  claim before copies.move(_, _, _) {
+    @keeps_unreadable and output_of(role: "fetcher") returned _ and catalog.parse never returned _
+  }
+
+  // It counts as kept just if it was moved, and then nothing is removed.
+  claim fails Unreadable { is_kept: true, .. } == copies.move returned _
+  claim before copies.remove(_) { copies.move never returned _ }
 
   match @fetcher {
     some(fetcher) => @run_on_copy(fetcher, snapshot, number, "{@scratch}/{number}")
@@ -88,7 +97,11 @@ fn Finder.keep(self, snapshot: Str, number: Int, folder: Path) -> Bool {
   true
 }
 
-pub fn Finder.remove_kept(self, number: Int) { as_cleanup(() => copies.remove("{@kept}/{number}")) }
+pub fn Finder.remove_kept(self, number: Int) {
+  claim if succeeds { copies.remove returned _ }
+
+  as_cleanup(() => copies.remove("{@kept}/{number}"))
+}
 
 // It names the copy's folder if the copy itself isn't there, as when the finder has unpacked it.
 pub fn Finder.report_kept(self, number: Int, snapshot: Str) {

@@ -109,6 +109,7 @@ fn build_trees(options: Options) -> u8 {
       and pipeline.limits.finders == options.on_disk
       and pipeline.limits.comparisons == options.comparisons
       and (pipeline.finder.fetcher is none) == (options.fetch is none)
+      and pipeline.finder.keeps_unreadable == options.keep_unreadable
       and pipeline.finder.timeout == (options.timeout else forever)
   }
 

@@ -69,6 +69,12 @@ pub spec fn Pipeline.is_followed_by(self, progress: Progress) -> Bool {
 }
 
 fn Pipeline.perform(self, job: Job) -> Outcome {
+  // A kept copy is only removed if the schedule gave its place away, and is gone before the fetch.
+  claim before Finder.remove_kept(_, kept) { job is :find(turn) and turn.displaced == kept }
+  claim before Finder.list_clumps(_, _, _) {
+    if job is :find(Turn { displaced: some(kept), .. }) { Finder.remove_kept(_, kept) returned _ }
+  }
+
   match job {
     :find(Turn { snapshot, displaced }) => {
       if displaced is some(kept) { @make_room(kept) }
@@ -90,7 +96,8 @@ fn Pipeline.find(self, snapshot: Int) -> Outcome {
   claim if succeeds {
     match result {
       :found(number, list) => number == snapshot and Finder.list_clumps returned list
-      :unreadable(number, _, _) => number == snapshot and Finder.list_clumps failed Unreadable(_)
+      :unreadable(number, _, is_kept) => number == snapshot
+        and any Finder.list_clumps(_, _, _) failed Unreadable(why) { why.is_kept == is_kept }
       :compared(_) => false
     }
   }

@@ -170,6 +170,8 @@ pub fn Progress.record(edit self, outcome: Outcome) {
     :compared(_) => old @listings
   }
 
+  claim if outcome is :unreadable(snapshot, _, true) { @schedule.kept.has(snapshot) }
+
   match outcome {
     :found(snapshot, list) => {
       @trees.add_clumps(snapshot, list.clumps)

@@ -178,6 +178,13 @@ pub fn Schedule.start_finder(edit self) -> Turn? {
     none => @stages == old @stages
   }
 
+  // A copy only gives way if kept copies have every place, and a snapshot needs one.
+  claim if result is some(Turn { displaced: some(displaced), .. }) {
+    (old @kept).size == @limits.finders and old @kept == @kept + [displaced]
+  } else {
+    @kept == old @kept
+  }
+
   claim result is none or steps_left(@stages) < steps_left(old @stages)
 
   // The run would never end if kept copies had every place, so the latest gives up its own.
@@ -209,14 +216,11 @@ pub fn Schedule.finish_finder(
     @stages,
   )
   claim has_only_dropped((old @lists).with_item_at(snapshot, list), @lists)
+  claim @kept == if is_kept { (old @kept + [snapshot]).sorted() } else { old @kept }
 
   @stages[snapshot] = if list is none { :unreadable } else { :searching(snapshot + 1) }
   @lists[snapshot] = list
-  if is_kept {
-    @kept.push(snapshot)
-    @kept.sort()
-  }
-
+  if is_kept { @kept = (@kept + [snapshot]).sorted() }
   settle(edit @stages, edit @lists, @limits.look_ahead)
 }
 
