@@ -13,25 +13,37 @@ Name the snapshots earliest first. A shell puts snap_10 before snap_2, so check 
 | Option | Meaning |
 |-|-|
 | `--finder PROGRAM` | Is run as `PROGRAM SNAPSHOT`, and prints a line such as `7: 101 102 103` for each clump: its number, and its particles' numbers, all from 0 to 2^64 - 1. Blank lines and lines that begin with `#` are ignored. A finder with other arguments or output needs a script around it. |
-| `--fetch PROGRAM` | Is run first, as `PROGRAM SNAPSHOT DESTINATION`, to copy or unpack a snapshot from wherever it's kept. The finder is given that copy, which is removed when the finder ends. Without this option, snapshots are read where they are. |
-| `--out FOLDER` | Gets trees.txt. The copies go in its .galaxy-trees.scratch, which each run empties, so keep nothing there. |
-| `--on-disk 3` | How many snapshots may be with the fetcher or the finder at once. |
+| `--fetch PROGRAM` | Is run first, as `PROGRAM SNAPSHOT DESTINATION`, to copy or unpack a snapshot from wherever it's kept. The finder is given that copy, which is removed when the finder ends, unless `--keep-unreadable` keeps it. Without this option, snapshots are read where they are. |
+| `--out FOLDER` | Gets trees.txt. The copies go in its .galaxy-trees.scratch, and kept ones in its galaxy-trees.kept. Each run starts by removing both, so keep nothing of your own there. |
+| `--on-disk 3` | How many snapshots may be with the fetcher or the finder, or kept, at once. |
 | `--comparisons 2` | How many comparisons may run at once, on other cores. |
 | `--look-ahead 3` | How many readable snapshots to search for a descendant. Unreadable ones don't count, so any run of them is bridged. |
 | `--min-shared 1` | How many shared particles a link needs. |
 | `--timeout DURATION` | A time limit, such as `2h`, for each run of the fetcher or the finder. There's none by default. |
 | `--flybys` | Follows a clump that seems to merge, and moves its link if it comes out again. |
 | `--encounters` | Prints the mergers and flybys on standard output. It works with or without `--flybys`. |
+| `--keep-unreadable` | Keeps the copies that the finder fails on, as far as `--on-disk` allows. It needs `--fetch`. |
 
 A clump's descendant is in the first later snapshot that has a match for it. It's the clump there that shares the most particles, and a tie goes to the lowest clump number. By default, one shared particle makes a link. If your finder gives a clump's particles to a host for a while, the clump merges into that host, and starts a new branch when it comes out, unless `--flybys` follows it.
 
 Your finder may list a subclump's particles in its host too. A particle that's in several clumps of a snapshot counts only for the smallest: the one that lists the fewest different particles, and then the one with the lowest number. That goes for both snapshots of a comparison, and so for `shared` and `--min-shared`. The `particles` column is the clump's mass, and counts all the different particles that were listed for it. A clump that's left with none of its own keeps its row, as a tree by itself.
 
-A snapshot is unreadable if either program fails on it or runs out of time, or if its list is malformed or cut short. The exit code is 0 if all were readable, 3 if the trees were written without some, 1 if the run failed, and 2 for a bad command line, such as a snapshot that's in the scratch folder or is trees.txt.
+A snapshot is unreadable if either program fails on it or runs out of time, or if its list is malformed or cut short. The exit code is 0 if all were readable, 3 if the trees were written without some, 1 if the run failed, and 2 for a bad command line, such as a snapshot that's in the output's scratch folder or galaxy-trees.kept, or is trees.txt.
 
 A list is cut short if it doesn't end with a line feed, even if its last line is a comment. An empty list is a readable snapshot with no clumps. So a list that's cut at a line's end, or to nothing, can't be noticed, and a script around your finder has to pass on the finder's failure in its own exit code. In bash, a pipe needs `set -o pipefail` for that.
 
 Nothing is tried again, and a stopped run starts over. New trees replace the earlier ones however many snapshots were unreadable, short of all. To keep both, give another `--out`.
+
+## Keeping an unreadable copy
+    tmp/galaxy-trees --finder cat --fetch cp --keep-unreadable --out tmp/example example/snap_*
+
+If a snapshot was fetched but turns out unreadable, its copy is kept as galaxy-trees.kept/NUMBER/NAME in the `--out` folder, with anything that the finder wrote beside it. Nothing is kept if the fetcher was the cause. When the last snapshot is in, standard error gets a line for each, in rising order of NUMBER:
+
+    kept tmp/example/galaxy-trees.kept/3/snap_3
+
+**Kept copies count toward `--on-disk`,** so that they can't fill your disk. Each leaves one place fewer for fetching, which slows the rest of the run. If they have every place and a snapshot is still to be fetched, the one with the highest number is removed, with a message. So `--on-disk 3` keeps the first two, and the run's last snapshot if that's unreadable too, and `--on-disk 1` can only keep the last. Raise it by as many copies as you have room to keep.
+
+The copies stay after the run, even if no snapshot was readable. The next run with the same `--out` removes them, with or without the option, so to try a finder on one, give another `--out`. A run refuses a snapshot that it would remove.
 
 ## The trees
 The example has a damaged snapshot, so it exits with 3, and writes this to tmp/example/trees.txt:
@@ -92,9 +104,11 @@ Proved, of the lists that a run has read:
 - The kind of gap that's worked out for a link names each reason that applies, and is none only between neighbors. For a moved link, the snapshots that are noted as passed over are just those with a match. Handing them to that step is only tested.
 
 Proved, of the way that it runs:
-- A snapshot only counts as readable if each program that was run on it exited with 0 and left nothing that had to be killed, and its list is empty or ends with a line feed. A fetched one only counts as read or unreadable once the folder for its copy has been removed, after its programs have run.
+- A snapshot only counts as readable if each program that was run on it exited with 0 and left nothing that had to be killed, and its list is empty or ends with a line feed. A fetched one only counts as read or unreadable once the folder for its copy has been removed or kept, after its programs have run.
+- A copy is only kept under `--keep-unreadable`, if its fetcher succeeded and the finder gave no usable list.
 - The schedule holds a particle list exactly while an unfinished comparison could need it, so no comparison finds a list gone.
-- The schedule never has more than `--on-disk` snapshots or `--comparisons` comparisons under way. When it's asked for a job, it starts any that's ready and has room, except that finders give way to a ready comparison.
+- The schedule never has more than `--on-disk` snapshots under way or kept, or more than `--comparisons` comparisons under way. When it's asked for a job, it starts any that's ready and has room, except that finders give way to a ready comparison.
+- The schedule only gives up a kept copy if kept copies have every place and a snapshot needs one. The worker removes that copy before it fetches.
 - Until the schedule is done, it has a job to start or one to wait for, and it can only start so many.
 - The command itself never reads a snapshot's contents, or a copy's. It only looks up their names.
 - Rows are only written once every snapshot is in and every search is over.
@@ -106,7 +120,7 @@ Checked at run time:
 - A list's clumps are in order before it's compared.
 - Each result that a worker returns is for a job that's under way. A comparison's is for the right two lists, sought clumps and `--min-shared`.
 - Under `--flybys`, each merger was looked for in every snapshot that decides its link. To save work, a clump isn't followed if no rival could share as much with its descendant.
-- The command itself can write only trees.txt, its lock file and its scratch folder. Your finder and fetcher have your own rights.
+- The command itself can write only trees.txt, its lock file, its scratch folder and galaxy-trees.kept. Your finder and fetcher have your own rights.
 
 Only tested:
 - Reading the finder's output, which includes each clump's count of particles.
@@ -114,5 +128,7 @@ Only tested:
 - The peak masses, and the text and order of the list of encounters. They're compared with the same model.
 - The workers do every job that they're handed, so a run ends if your programs do.
 - Each copy goes in a folder of its own, and is what the finder is given.
+- Which copies are kept in the end, that they're as the finder left them, and the `kept` lines.
+- `--keep-unreadable` changes no trees, encounters or exit code, and the next run removes what it kept.
 - The options' defaults, the exit codes, and that your snapshots are left as they were, however they're named.
 - After a signal, a crash, a power cut or a failing disk, trees.txt is the old file or a whole new one.
