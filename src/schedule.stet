@@ -241,6 +241,7 @@ pub fn Schedule.start_comparison(edit self) -> Comparison? {
   }
 
   claim result is none or steps_left(@stages) < steps_left(old @stages)
+  claim @kept == old @kept
 
   if @stages.count(stage => stage is :comparing(_)) >= @limits.comparisons { return none }
 
@@ -270,6 +271,7 @@ pub fn Schedule.finish_comparison(edit self, source: Int, is_seeking: Bool) {
 
   claim steps_left(@stages) < steps_left(old @stages)
   claim @limits == old @limits and has_only_dropped(old @lists, @lists)
+  claim @kept == old @kept
   claim (old @stages)[source] is :comparing(last) and {
     goes_on = is_seeking and tries_before(old @stages, source, last + 1) < @limits.look_ahead
     has_settled(
