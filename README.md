@@ -92,43 +92,49 @@ Its row in trees.txt is `1 1 2 3 3 2 2 hidden`, and the command prints this. Wit
 The list is printed once trees.txt is in place, even if some snapshots were unreadable. If it can't be printed whole, as on a full disk or after `| head`, the trees stay and the exit code is 1.
 
 ## What's proved, and what's tested
-Proved, of the lists that a run has read:
-- Each listed particle counts for exactly one clump of its snapshot: the smallest that lists it, and then the lowest number. Gathering the clumps' particles and sizes for that choice is only tested.
-- A link between two identical lists leads from a clump to itself, so a run of identical snapshots shows no merger.
-- A clump's plain descendant is in the first readable snapshot within the look-ahead that has a match. It's the clump there that shares the most particles, by an exact count of those that count for both, and the lowest number wins a tie. A clump has no descendant only if none of those snapshots has a match. src/descent.stet states this rule.
-- Without `--flybys`, no link is moved. With it, just the mergers that come out again are moved, each to the earliest match that the rule above allows, with its exact count.
-- `--flybys` makes no clump a merger that wasn't one, and each first progenitor keeps its link and stays first.
-- The list that's worked out from the trees has each of their mergers exactly once, and each moved link that's more than strays exactly once, with the right host and `shared`, and nothing else.
-- Two finished runs with the same lists, `--look-ahead`, `--min-shared` and `--flybys` have the same clumps and links, and the same hosts for the moved links, whichever jobs finished first and however many ran at once. Under `--timeout`, a busy machine can still change which snapshots are readable.
-- Every listed clump is in exactly one tree, once. A tree begins with a clump that has no descendant, and holds just the clumps whose links lead there.
-- The kind of gap that's worked out for a link names each reason that applies, and is none only between neighbors. For a moved link, the snapshots that are noted as passed over are just those with a match. Handing them to that step is only tested.
+The proofs of the trees begin once a list's clumps and particles have been read, and end with the trees and encounters in memory. No proof follows a job on its way to a worker and back, or rules out a crash or a lack of memory.
 
-Proved, of the way that it runs:
-- A snapshot only counts as readable if each program that was run on it exited with 0 and left nothing that had to be killed, and its list is empty or ends with a line feed. A fetched one only counts as read or unreadable once the folder for its copy has been removed or kept, after its programs have run.
-- A copy is only kept under `--keep-unreadable`, if its fetcher succeeded and the finder gave no usable list.
-- The schedule holds a particle list exactly while an unfinished comparison could need it, so no comparison finds a list gone.
-- The schedule never has more than `--on-disk` snapshots under way or kept, or more than `--comparisons` comparisons under way. When it's asked for a job, it starts any that's ready and has room, except that finders give way to a ready comparison.
-- The schedule only gives up a kept copy if kept copies have every place and a snapshot needs one. The worker removes that copy before it fetches.
-- Until the schedule is done, it has a job to start or one to wait for, and it can only start so many.
-- The command itself never reads a snapshot's contents, or a copy's. It only looks up their names.
-- Rows are only written once every snapshot is in and every search is over.
+Proved, of the trees:
+- Each listed particle counts for exactly one clump of its snapshot: the smallest that lists it, and then the one with the lowest number.
+- A link between two identical lists leads from a clump to itself, so a run of identical snapshots shows no merger.
+- A clump's plain descendant is in the first readable snapshot within the look-ahead that has a match. It's the clump there that shares the most particles, by an exact count, and the lowest number wins a tie. A clump has no descendant only if none of those snapshots has a match.
+- Without `--flybys`, no link is moved. With it, just the mergers that come out again are moved, each to the earliest match that "Mergers and flybys" allows, with its exact count.
+- `--flybys` makes no clump a merger that wasn't one, and each first progenitor keeps its link and stays first.
+- The encounters have each merger exactly once, each flyby exactly once unless its host only caught strays, and nothing else. Each has the right host and `shared`.
+- Two finished runs with the same lists, `--look-ahead`, `--min-shared` and `--flybys` have the same clumps, links and flyby hosts, whichever jobs finished first and however many ran at once. Under `--timeout`, a busy machine can still change which snapshots are readable.
+- Every clump that was read is in exactly one tree, once. A tree begins with a clump that has no descendant, and holds just the clumps whose links lead there.
+- A link has a gap just if it skips a snapshot, and every reason that applies is found. That its row shows those reasons is only tested.
+
+Proved, of the steps that a run takes:
+- A snapshot only counts as readable if each program that was run on it exited with 0 and left nothing that had to be killed, and its list is empty or ends with a line feed.
+- Unless a copy is kept, its folder is removed after its programs have run, and before its snapshot counts as read or unreadable.
+- A copy is never kept without `--keep-unreadable`, or if the fetcher failed, or if the finder gave a usable list.
+- The command itself never reads the contents of a snapshot or a copy.
+- No row is written until every snapshot is in and every comparison is over.
 - The encounters are only printed after trees.txt has been saved, and a run that can't print them fails.
 
-Apart from that line feed, these proofs begin with a list's numbers once they've been read, and end with each tree's clumps and the encounters in memory. They don't follow a job through the workers' queues, and don't rule out a panic or a lack of memory.
+Proved, of the schedule, which is a run's own record of what's under way and what may start:
+- It holds a particle list exactly while an unfinished comparison could need it, so no comparison finds a list gone.
+- It never has more than `--on-disk` snapshots under way or kept, or more than `--comparisons` comparisons under way.
+- It only gives up a kept copy if kept copies have every place and another snapshot needs one.
+- It lets any job start that's ready and has room, except that finders wait for a ready comparison.
+- Until it's done, it has a job to start or one to wait for, and it runs out of jobs in the end.
 
 Checked at run time:
 - A list's clumps are in order before it's compared.
-- Each result that a worker returns is for a job that's under way. A comparison's is for the right two lists, sought clumps and `--min-shared`.
-- Under `--flybys`, each merger was looked for in every snapshot that decides its link. To save work, a clump isn't followed if no rival could share as much with its descendant.
+- Each result that a worker returns is for a job that's under way. A comparison's result is for the right two lists, the right clumps and the right `--min-shared`.
+- Under `--flybys`, each merger was looked for in every snapshot that decides its link. A run saves work by not following clumps that can't be mergers, and would stop if it had missed one.
 - The command itself can write only trees.txt, its lock file, its scratch folder and galaxy-trees.kept. Your finder and fetcher have your own rights.
 
 Only tested:
-- Reading the finder's output, which includes each clump's count of particles.
-- The text of trees.txt, and the order of its trees and branches. Runs with random delays, and with jobs that finish in random orders, are compared row by row with a plain model.
+- Reading the finder's output: that no clump or particle is left out, and that each clump's size is right.
+- The text of trees.txt, and the order of its trees and branches. Runs with random delays, and with jobs that finish in random orders, are compared row by row with a simple model.
 - The peak masses, and the text and order of the list of encounters. They're compared with the same model.
-- The workers do every job that they're handed, so a run ends if your programs do.
+- The schedule's jobs are all done, side by side, so a run ends if your programs do.
+- Your disk really stays within `--on-disk`. That needs a kept copy to be removed when the schedule gives it up, and an earlier run's copies to be removed at the start.
 - Each copy goes in a folder of its own, and is what the finder is given.
 - Which copies are kept in the end, that they're as the finder left them, and the `kept` lines.
-- `--keep-unreadable` changes no trees, encounters or exit code, and the next run removes what it kept.
-- The options' defaults, the exit codes, and that your snapshots are left as they were, however they're named.
+- `--keep-unreadable` changes no trees, encounters or exit code. REVIEWS.md has two rare exceptions.
+- Your snapshots are left as they were. But one that's in the output's scratch folder or galaxy-trees.kept can be lost if its name hides that, as a name that only your fetcher understands does.
+- The options' defaults and the exit codes.
 - After a signal, a crash, a power cut or a failing disk, trees.txt is the old file or a whole new one.
