@@ -49,3 +49,37 @@ I saw each of these. They follow README.md or NOTES.md, or could be what you wan
 5. **Rule 13 has an exception: a bad copy that can't be removed** (I used `chattr +i`). Without `--keep-unreadable`, the run exits with 1 and writes no trees. With it, the run writes them and exits with 3, and the next run exits with 1.
 6. **Poor trees replace good ones,** as README.md says. That includes a run whose last finder is sent SIGTERM just ahead of the command, as a batch system might do: it bridges that snapshot and exits with 3.
 7. **What the fetcher prints is held in memory before it's dropped.** 2 GB of it took 2 GB, so a fetcher that uses `tee` would hold a whole snapshot.
+
+## 2027-01-08, second review, of bbc3e98
+One bug, under `--timeout`. The code is as it was for the first review, so its two bugs are still open.
+
+### What I tried
+I left the links to the first review's model, and looked at what surrounds a run.
+- A terminal paused with Ctrl-S, a standard error that nobody reads for a while, and over 800 stalls of a quarter second with 24 finders at once. Without `--timeout`, the trees never changed.
+- Read-only and unsearchable copies, snapshots and outputs, with file modes enforced. Copies were removed or kept as they should be, and the originals kept their modes.
+- `nohup`, SIGKILL followed at once by a new run, a stopped finder, helpers that leave their session or ignore SIGTERM, too few file descriptors, and a file size limit.
+- Removing the finder, the scratch folder, galaxy-trees.kept or `--out` during a run, one `--out` inside another, and trees.txt as a link, a folder or a snapshot.
+- A list of over 4 GB, with 220 million particles (45 s and 11 GB), 16 million pairs of clumps that share a particle, 4,000 clumps with the same particles, numbers that differ only in their high bits, and one slow snapshot among 900.
+- Not tried: a real finder, a real remote fetcher, a full disk, a second mount or a second user.
+
+### Bug
+**Under `--timeout`, pausing the run's messages makes a good snapshot unreadable.** Here the 65,536 bytes fill the pipe, as earlier messages would under `2>&1 | less`, and its reader waits 5 s.
+
+    echo '1: 1 2' | tee a > c; echo "1: $(seq -s ' ' 30000)" > big
+    printf '#!/bin/sh\n[ $1 = big ] && sleep 1\ncat "$1"\n' > finder; chmod +x finder
+    { head -c 65536 /dev/zero; galaxy-trees --finder ./finder --timeout 3s --out out a big c; echo "exit $?"; } 2>&1 |
+      { sleep 5; tail -c +65537; }
+
+- Right: all three are readable, and the exit code is 0, as when the messages are read at once. The finder needs 1 s of its 3 s and writes nothing to standard error, and the machine is idle, so this isn't README.md's "busy machine".
+- Seen: `big: unreadable: the finder took over 3s`, and exit code 3. The earlier trees are replaced by ones that lack big's clump, and have the gap `0 0 1 2 2 1 2 unreadable`.
+- Pressing Ctrl-S for 5 s on a terminal does the same, and so does suspending the command. With a list of one short line in place of `big`, neither does.
+
+### For the owner to decide
+I saw each of these. They follow README.md or NOTES.md, or could be what you want, but they could hurt.
+1. **A fetcher that leaves a helper running loses a good fetch,** even under `--keep-unreadable`. With a fetcher of `sleep 600 >/dev/null 2>&1 & cp "$1" "$2"`, no snapshot is readable. I'd expect the same of scp when ssh's `ControlPersist` starts a shared connection.
+2. **A trees.txt that can't be saved is only noticed at the end.** If it's read-only or a folder, or an `--out` that was used before is now read-only, every snapshot is processed first. Then the run exits with 1, and its work is lost.
+3. **A finder that writes its list to a file, and prints nothing, looks like a success.** With `cat "$1" > "$1.list"` and `--fetch cp`, every snapshot has 0 clumps, the lists are removed, empty trees replace the earlier ones, and the exit code is 0. A run with no clumps at all could be refused, as one with no readable snapshot is.
+4. **A link from galaxy-trees.kept or the scratch folder to a larger disk is removed without a word.** What it led to is unharmed, but the copies then go on the disk of `--out`.
+5. **A `kept` line may give a path that can't be opened,** though the bytes are kept. One case is a name that isn't UTF-8, such as `b\351`, which is printed with U+FFFD. Another is a fetcher that writes NAME.real and makes NAME an absolute link to it, which the move breaks.
+6. **After `stty tostop`, a finder that prints a warning ends the run,** with a message that it needed the terminal.
+7. **A very long look-ahead is slow if an early snapshot is late.** I used 900 snapshots of two clumps, one of which is never seen again, and `--look-ahead 1000`. They took 3 s, but 26 to 41 s if the first snapshot's finder took 5 s. With `--look-ahead 100`, the wait cost only its 5 s.
