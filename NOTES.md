@@ -1,7 +1,7 @@
 # Notes
 
 ## Open questions
-- Should kept copies be allowed on top of `--on-disk`? The ticket for `--keep-unreadable` asks for every unreadable copy, but rule 4 limits the snapshots on disk, and the ticket doesn't lift it. So for now they count toward `--on-disk`, and a run with more failures than fit keeps only some, as README.md describes. A separate limit for kept copies would be the other way.
+None.
 
 ## Rules that must always hold
 1. A clump has at most one descendant: the clump that shares the most particles with it, by exact count, in the first snapshot that has a match. A tie goes to the lowest clump number. The one exception is under `--flybys`, where a merger's link moves to its earliest later best match, within the look-ahead, that has no progenitor in the plain links.
