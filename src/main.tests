@@ -1017,3 +1017,21 @@ test "whichever change to the disk fails, a copy that's reported as kept is ther
     expect exit_code == 1 or (exit_code == 3 and reported.size + given_up == 2)
   })
 }
+
+fn order_warnings(stderr: Str) -> List<Str> {
+  stderr.lines().filter(line => line.contains("order"))
+}
+
+test "a shell's order of unpadded names gets a warning, and falling redshifts don't" {
+  (names, encounter, warnings) = each(
+    ("snap_1 snap_10 snap_2", "flyby 0 2 2 1 1 3 2", 1),
+    ("z10 z5 z0", "merger 1 2 2 2 1 3 2", 0),
+  )
+  with_tool(() => {
+    for name in ["snap_1", "snap_2", "z10", "z5"] { lists(name, "1: 1 2 3\n2: 11 12\n") }
+    for name in ["snap_10", "z0"] { lists(name, "1: 1 2 3 11 12\n") }
+    result = build("--flybys --encounters {names}")
+    expect result.exit_code == 0 and result.stdout == table_of([encounter])
+    expect order_warnings(result.stderr).size == warnings
+  })
+}
