@@ -10,6 +10,10 @@ Each of the example's snapshots is already a list of clumps, so `cat` will do as
 
 Name the snapshots earliest first. A shell puts snap_10 before snap_2, so check the order if their numbers aren't padded.
 
+The run warns of some wrong orders. Where two neighboring names differ only in their numbers (runs of digits), the first number that differs either rises or falls. If the list has both a rise and a fall, standard error gets one warning before any program starts, with the first two names that fall. The run then goes on in the order that you gave.
+
+Names can't settle the order, since redshifts fall. So `z10 z5 z0` gets no warning, and nor does a list that's wholly backwards. Neighbors that differ in more than their numbers aren't compared. 007 is the same number as 7, and a point or a minus sign is no part of one, so `z1.0 z0.5 z0.25` gets a needless warning, as 5 rises to 25.
+
 | Option | Meaning |
 |-|-|
 | `--finder PROGRAM` | Is run as `PROGRAM SNAPSHOT`, and prints a line such as `7: 101 102 103` for each clump: its number, and its particles' numbers, all from 0 to 2^64 - 1. Blank lines and lines that begin with `#` are ignored. A finder with other arguments or output needs a script around it. |
@@ -136,5 +140,5 @@ Only tested:
 - Which copies are kept in the end, that they're as the finder left them, and the `kept` lines.
 - `--keep-unreadable` changes no trees, encounters or exit code. REVIEWS.md has two rare exceptions.
 - Your snapshots are left as they were. But one that's in the output's scratch folder or galaxy-trees.kept can be lost if its name hides that, as a name that only your fetcher understands does.
-- The options' defaults and the exit codes.
+- The options' defaults, the exit codes and the warning about the snapshots' order.
 - After a signal, a crash, a power cut or a failing disk, trees.txt is the old file or a whole new one.

@@ -10,6 +10,7 @@ import ./descent
 import ./encounters
 import ./finder { Finder }
 import ./matching { MinShared }
+import ./order
 import ./pipeline { Pipeline }
 import ./report
 import ./schedule { Limit, Limits }
@@ -147,6 +148,8 @@ fn build_trees(options: Options) -> u8 {
   _lock = io.lock("{out}/.galaxy-trees.lock", 0s) catch io.Error { reason: :busy, .. } {
     fail error.other("another run is using {options.out}")
   }
+
+  if order.warning(snapshots) is some(warning) { io.print_error("galaxy-trees: {warning}") }
 
   // Copies that an earlier run kept or left behind would be on top of this run's limit.
   copies.remove(kept)
