@@ -1088,3 +1088,12 @@ test "every shuffle of a numbered series gets a warning, unless it's in order or
     expect order_warnings(build(given).stderr).is_empty() == is_series
   })
 }
+
+test "a finder that prints nothing leaves the old trees" {
+  with_tool(() => {
+    Exec.register("fof", Script {})
+    result = build("a c")
+    expect saved() == "old trees"
+    expect result.exit_code == 1 and result.stderr.contains("no clumps")
+  })
+}
