@@ -99,6 +99,13 @@ fn build_trees(options: Options) -> u8 {
     }
   }
 
+  // A run that finds no clump never replaces the trees.
+  claim before io.save_with(_, _, _) {
+    any Pipeline.run(_) returned progress {
+      any listing in progress.listings { listing is :readable(list) and list.clumps.size > 0 }
+    }
+  }
+
   // The list waits until the trees are in place, and a run that can't print it fails.
   claim before io.write_stdout(_) { options.encounters and io.save_with returned _ }
   claim if options.encounters and succeeds {

@@ -1097,3 +1097,23 @@ test "a finder that prints nothing leaves the old trees" {
     expect result.exit_code == 1 and result.stderr.contains("no clumps")
   })
 }
+
+test "a run writes trees just if it found a clump, and leaves its kept copies either way" {
+  listings = List.filled_by(3, _ => each("", "# none\n\n", "1: 1\njunk\n", "1: 1\n"))
+  with_tool(() => {
+    finders = listings.map(listing => Script { steps: [:stdout(listing)] })
+    process = start_fetching(finders, "--keep-unreadable --flybys --encounters")
+    _ = supply_copies(5)
+    exit_code = process.wait_for_exit(1m)
+    unreadable = [0, 1, 2].filter(number => listings[number].contains("junk"))
+    expect_kept(unreadable, process.stderr())
+    if listings.has("1: 1\n") {
+      expect exit_code == if unreadable.is_empty() { 0 } else { 3 }
+      expect rows().size == listings.count(listing => listing == "1: 1\n")
+      expect saved() != "old trees" and process.stdout() == table_of([])
+    } else {
+      expect exit_code == 1 and saved() == "old trees" and process.stdout() == ""
+      expect process.stderr().contains("no clumps") == (unreadable.size < 3)
+    }
+  })
+}
