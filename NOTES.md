@@ -18,6 +18,7 @@ None.
 12. The finder runs once on each snapshot, and `--flybys` and `--encounters` cost a run nothing unless they're given.
 13. The trees, the encounters and the exit code of a run that fetches are the same with `--keep-unreadable` as without it.
 14. A copy that's reported as kept is there when the run ends, just as the finder left it.
+15. A run that finds no clump never replaces my trees.
 
 ## Other rules
 - A particle that's repeated in a clump counts once.

@@ -36,7 +36,7 @@ A snapshot is unreadable if either program fails on it or runs out of time, or i
 
 A list is cut short if it doesn't end with a line feed, even if its last line is a comment. An empty list is a readable snapshot with no clumps. So a list that's cut at a line's end, or to nothing, can't be noticed, and a script around your finder has to pass on the finder's failure in its own exit code. In bash, a pipe needs `set -o pipefail` for that.
 
-Nothing is tried again, and a stopped run starts over. New trees replace the earlier ones however many snapshots were unreadable, short of all. To keep both, give another `--out`.
+Nothing is tried again, and a stopped run starts over. New trees replace the earlier ones however many snapshots were unreadable, so long as one had a clump. To keep both, give another `--out`. If no snapshot is readable, or the readable ones have no clumps at all, the run says so and exits with 1. It leaves the earlier trees, and prints no encounters.
 
 ## Keeping an unreadable copy
     tmp/galaxy-trees --finder cat --fetch cp --keep-unreadable --out tmp/example example/snap_*
@@ -47,7 +47,7 @@ If a snapshot was fetched but turns out unreadable, its copy is kept as galaxy-t
 
 **Kept copies count toward `--on-disk`,** so that they can't fill your disk. Each leaves one place fewer for fetching, which slows the rest of the run. If they have every place and a snapshot is still to be fetched, the one with the highest number is removed, with a message. So `--on-disk 3` keeps the first two, and the run's last snapshot if that's unreadable too, and `--on-disk 1` can only keep the last. Raise it by as many copies as you have room to keep.
 
-The copies stay after the run, even if no snapshot was readable. The next run with the same `--out` removes them, with or without the option, so to try a finder on one, give another `--out`. A run refuses a snapshot that it would remove.
+The copies stay after the run, even if it found no readable snapshot or no clump. The next run with the same `--out` removes them, with or without the option, so to try a finder on one, give another `--out`. A run refuses a snapshot that it would remove.
 
 ## The trees
 The example has a damaged snapshot, so it exits with 3, and writes this to tmp/example/trees.txt:
@@ -115,6 +115,7 @@ Proved, of the steps that a run takes:
 - A copy is never kept without `--keep-unreadable`, or if the fetcher failed, or if the finder gave a usable list.
 - The command itself never reads the contents of a snapshot or a copy.
 - No row is written until every snapshot is in and every comparison is over.
+- A run that reads no clump from any list never saves trees.txt.
 - The encounters are only printed after trees.txt has been saved, and a run that can't print them fails.
 
 Proved, of the schedule, which is a run's own record of what's under way and what may start:

@@ -66,6 +66,10 @@ pub fn Forest.nodes(self, snapshot: Int) -> [Node] {
   if @snapshots[snapshot] is :readable(nodes) { nodes } else { [] }
 }
 
+pub fn Forest.has_clumps(self) -> Bool {
+  @snapshots.any(snapshot => snapshot is :readable(nodes) and nodes.size > 0)
+}
+
 pub fn Forest.clump(self, snapshot: Int, id: ClumpId) -> Clump {
   proved require has_node(@snapshots, snapshot, id)
 

@@ -188,6 +188,9 @@ fn build_trees(options: Options) -> u8 {
 
   unreadable = trees.snapshots.count(snapshot => snapshot is :unreadable(_))
   if unreadable == snapshots.size { fail error.other("no snapshot was readable") }
+  if not trees.has_clumps() {
+    fail error.other("the finder listed no clumps in any readable snapshot")
+  }
 
   io.save_with(output, add => report.write(trees, moves, snapshots, add))
   if options.encounters {

@@ -101,7 +101,13 @@ test "identical snapshots never show a merger, however their clumps overlap" (
   with_tool(() => {
     sky = Sky { members, seconds: 0 }
     lists("s", sky.listing())
-    expect build("--min-shared {min_shared} s s s").exit_code == 0
+    result = build("--min-shared {min_shared} s s s")
+    if members.is_empty() {
+      expect result.exit_code == 1 and saved() == "old trees"
+      return
+    }
+
+    expect result.exit_code == 0
     expect rows().size == 3 * sky.clumps().size
     for row in rows() {
       columns = row.words().list()
@@ -298,7 +304,7 @@ test "a subclump that stays in its host is no encounter, and the heading is stil
 test "a run that fails prints no encounters" {
   (finder_code, denied) = each((1, "elsewhere"), (0, "out/trees.txt"))
   with_tool(() => {
-    Exec.register("fof", Script { steps: [:sleep(10s)], code: finder_code })
+    Exec.register("fof", Script { steps: [:sleep(10s), :stdout("1: 1\n")], code: finder_code })
     process = start_command("--finder fof --out out --encounters a b")
     wait(1s)
     main_host().edit_disk(disk => disk.denied = [denied])
@@ -355,12 +361,12 @@ test "wherever a list is cut, its clumps keep their true sizes, or it's said to 
   whole = "# v2\r\n\n 12: 41 42\r\n3: 5 \n# end\n"
   printed = whole[..each(0..=whole.size)]
   with_tool(() => {
-    result = build_from(["", printed])
+    result = build_from(["3: 9\n", printed])
     if printed.is_empty() or printed.ends_with("\n") {
-      expect result.exit_code == 0 and rows().size == printed.count(":")
+      expect result.exit_code == 0 and rows().size == 1 + printed.count(":")
       expect rows().all(row => row.ends_with(" 12 2 -1 -1 0 -") or row.ends_with(" 3 1 -1 -1 0 -"))
     } else {
-      expect result.exit_code == 3 and rows().is_empty()
+      expect result.exit_code == 3 and rows() == ["0 0 3 1 -1 -1 0 -"]
       expect saved().contains("(s1): unreadable: ") and saved().contains("cut short")
     }
   })
@@ -426,7 +432,7 @@ test "as many snapshots are fetched at once as are allowed, which is three by de
   (option, allowed) = each(("", 3), ("--on-disk 1", 1), ("--on-disk 5", 5))
   with_tool(() => {
     Exec.register("get", Script { steps: [:sleep(10s)] })
-    Exec.register("fof", Script { steps: [:sleep(10s)] })
+    Exec.register("fof", Script { steps: [:sleep(10s), :stdout("1: 1\n")] })
     process = start_command("--finder fof --fetch get --out out {option} s s s s s s s s s s")
     wait(5s)
 
@@ -522,7 +528,7 @@ test "copies that a killed run left are removed before any more are fetched" {
   with_tool(() => {
     write_file("out/.galaxy-trees.scratch/7/h", "particles")
     Exec.register("get", Script { steps: [:sleep(1m)] })
-    Exec.register("fof", Script {})
+    Exec.register("fof", readable())
     process = start_command("--finder fof --fetch get --out out a")
     wait(1s)
     expect read_file("out/.galaxy-trees.scratch/7/h") is none
@@ -596,7 +602,7 @@ test "wherever a snapshot is and however it's named, it's kept, and only refused
     write_file("{folder}/{file}", "particles")
     file_details.make_symlink("out", "out-link")
     Exec.register("get", Script {})
-    Exec.register("fof", Script {})
+    Exec.register("fof", readable())
     result = run_command("--finder fof {options} a {name_for(folder, file)} b")
     expect read_file("{folder}/{file}") == "particles" and result.exit_code == exit_code
   })
@@ -623,7 +629,7 @@ test "an earlier run's kept copies are removed before anything is run, even if t
     write_file("out/galaxy-trees.kept/7/h/part.0", "particles")
     file_details.chmod("out/galaxy-trees.kept/7/h", 0o555)
     Exec.register("get", Script { steps: [:sleep(1m)] })
-    Exec.register("fof", Script { steps: [:sleep(1m)] })
+    Exec.register("fof", Script { steps: [:sleep(1m), :stdout("1: 1\n")] })
     process = start_command("--finder fof {option} --out out a")
     wait(1s)
     expect not io.exists("out/galaxy-trees.kept")
@@ -636,7 +642,7 @@ test "a snapshot is kept if trees.txt is a link to it" {
     write_file("archive/h", "particles")
     remove_file("out/trees.txt")
     file_details.make_symlink("../archive/h", "out/trees.txt")
-    Exec.register("fof", Script {})
+    Exec.register("fof", readable())
     result = build(name_for("archive", "h"))
     expect read_file("archive/h") == "particles" and result.exit_code == 2
   })
@@ -660,7 +666,7 @@ test "a copy that can't be removed ends the run before another is fetched" {
   finder_code = each(0, 1)
   with_tool(() => {
     Exec.register("get", Script { steps: [:sleep(10s)] })
-    Exec.register("fof", Script { code: finder_code })
+    Exec.register("fof", Script { ..readable(), code: finder_code })
     process = start_command("--finder fof --fetch get --out out --on-disk 1 a b")
     wait(1s)
     write_file("out/.galaxy-trees.scratch/0/a", "particles")
@@ -673,7 +679,7 @@ test "a copy that can't be removed ends the run before another is fetched" {
 test "a copy of a read-only folder is removed, and the run goes on" {
   with_tool(() => {
     Exec.register("get", Script { steps: [:sleep(10s)] })
-    Exec.register("fof", Script {})
+    Exec.register("fof", readable())
     process = start_command("--finder fof --fetch get --out out --on-disk 1 snapdir_0 snapdir_1")
     wait(1s)
 
@@ -706,7 +712,7 @@ test "a copy is removed whatever its modes, and the archive keeps its own" (mode
     file_details.chmod("archive/a", 0o444)
     file_details.chmod("archive", 0o555)
     Exec.register("get", Script { steps: [:sleep(10s)] })
-    Exec.register("fof", Script {})
+    Exec.register("fof", readable())
     Exec.register("fof", Script { code: finder_code }, ["out/.galaxy-trees.scratch/0/a"])
     if is_from_killed_run { write_copy(modes) }
     process = start_command("--finder fof --fetch get --out out --on-disk 1 archive/a archive/b")
@@ -910,6 +916,10 @@ test "a run that's stopped leaves the old trees, and blames no snapshot" {
   })
 }
 
+fn printed_for(universe: Universe) -> Text {
+  if universe.exit_code() == 1 { "" } else { table_of(universe.encounters()) }
+}
+
 fn expect_model_trees(universe: Universe, on_disk: Few, comparisons: Few, is_listed: Bool) {
   with_tool(() => {
     var arguments = "--on-disk {on_disk} --comparisons {comparisons}"
@@ -926,10 +936,9 @@ fn expect_model_trees(universe: Universe, on_disk: Few, comparisons: Few, is_lis
       arguments.add(" s{number}")
     }
 
-    has_gaps = universe.skies.any(sky => sky.members is none)
     result = build(arguments)
-    expect result.exit_code == if has_gaps { 3 } else { 0 }
-    expect result.stdout == if is_listed { table_of(universe.encounters()) } else { "" }
+    expect result.exit_code == universe.exit_code()
+    expect result.stdout == if is_listed { printed_for(universe) } else { "" }
     expect rows() == universe.rows()
   })
 }
@@ -990,8 +999,8 @@ test "keeping copies changes no trees, encounters or exit code, and doesn't over
 
     process = start_fetching(finders, "--keep-unreadable --flybys --encounters --on-disk {on_disk}")
     expect supply_copies(skies.sum(sky => 11 + Int(sky.seconds))) <= on_disk
-    expect process.wait_for_exit(1m) == if unreadable.is_empty() { 0 } else { 3 }
-    expect rows() == universe.rows() and process.stdout() == table_of(universe.encounters())
+    expect process.wait_for_exit(1m) == universe.exit_code()
+    expect rows() == universe.rows() and process.stdout() == printed_for(universe)
     expect_kept(
       unreadable.filter(i => i == skies.size - 1 or unreadable.first_items(on_disk - 1).has(i)),
       process.stderr(),

@@ -72,6 +72,11 @@ pub type LookAhead = Int where 1 <= it <= 6
 
 pub data Universe { skies: List<Sky>, look_ahead: LookAhead, min_shared: Few, flybys: Bool = false }
 
+pub fn Universe.exit_code(self) -> Int {
+  if @clumps().is_empty() { return 1 }
+  if @skies.any(sky => sky.members is none) { 3 } else { 0 }
+}
+
 // Returns the best match in each snapshot within the look-ahead that has one: its snapshot and
 // clump, and the count of shared particles.
 fn Universe.matches(self, snapshot: Int, clump: Int) -> List<(Int, Int, Int)> {

@@ -30,6 +30,16 @@ expect_rows '0 2 5 3 -1 -1 0 -' '0 0 1 2 2 5 2 unreadable' '0 0 2 1 2 5 1 unread
 
 expect_exit 1 --finder ./no-such-finder --out out a
 
+# A run that finds no clump leaves those trees, and prints no encounters.
+cp out/trees.txt earlier
+: > empty
+expect_exit 1 --finder cat --encounters --out out empty missing > printed
+grep -q 'no clumps' err
+[ ! -s printed ]
+cmp earlier out/trees.txt
+expect_exit 3 --finder cat --out look a out/trees.txt
+grep -q colon err
+
 # This fetcher records how many snapshots are on disk each time that it adds one.
 cat > counting-fetcher <<'END'
 #!/bin/sh
