@@ -21,6 +21,10 @@ pub data Pipeline {
 pub fn Pipeline.run(self) -> Progress {
   claim if succeeds { result.schedule.is_done() and @is_followed_by(result) }
 
+  // A print that has to wait for its reader stops every task, but not the programs' time limits.
+  claim never uses Log
+  claim never uses Stdout
+
   // A snapshot has one job at a time. With a worker for each job that may run, no queue fills up.
   count = @snapshots.size
   workers = min(@limits.finders, count) + min(@limits.comparisons, count)

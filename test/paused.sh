@@ -2,16 +2,16 @@
 # Runs the built program, $PROGRAM, while nobody reads its messages. It starts in an empty folder.
 set -eu
 
-# Fills a pipe, and runs the program on it. The reader waits, and then saves the messages in err.
+# Fills a pipe, and runs the program on it. The reader runs $1, and then saves the messages in err.
 run_paused() {
-  seconds=$1
+  pause=$1
   shift
   {
     head -c 65536 /dev/zero
     code=0
     "$PROGRAM" "$@" || code=$?
     echo "exit $code"
-  } 2>&1 | { sleep "$seconds"; tail -c +65537 > err; }
+  } 2>&1 | { eval "$pause"; tail -c +65537 > err; }
 }
 
 # The list of big doesn't fit in a pipe, so its finder only ends if the run goes on reading it.
@@ -19,17 +19,32 @@ echo '1: 1 2' | tee a > c
 echo "1: $(seq -s ' ' 30000)" > big
 printf '#!/bin/sh\n[ $1 = big ] && sleep 1\ncat "$1"\n' > finder
 chmod +x finder
-run_paused 5 --finder ./finder --timeout 3s --out out a big c
+run_paused 'sleep 5' --finder ./finder --timeout 3s --out out a big c
 printf '%s\n' 'a: 1 clump' 'big: 1 clump' 'c: 1 clump' 'exit 0' > expected
 sort err | diff expected -
 
 # A finder that's really too slow still runs out of time.
 echo "echo '1: 1 2'" > quick
 printf "sleep 8\necho '1: 1 2'\n" > slow
-run_paused 9 --finder sh --timeout 2s --out out quick slow
+run_paused 'sleep 9' --finder sh --timeout 2s --out out quick slow
 diff - err <<'END'
 quick: 1 clump
 slow: unreadable: the finder took over 2s
 galaxy-trees: wrote the trees without 1 of the 2 snapshots
 exit 3
 END
+
+# With every kind of message held up, the run gives the same trees and the same messages, in the
+# same order and ahead of the encounters. Its last finder runs without waiting for the reader.
+echo junk > bad
+cp a last
+printf '#!/bin/sh\ncat "$1"\ncase $1 in */last) touch reached ;; esac\n' > finder
+set -- --finder ./finder --fetch cp --keep-unreadable --encounters --on-disk 1 --out out \
+  a bad big last bad
+run_paused 'sleep 0' "$@"
+mv err expected
+mv out/trees.txt expected-trees
+rm reached
+run_paused 'for _ in $(seq 300); do [ -e reached ] || sleep 0.1; done; [ -e reached ]' "$@"
+diff expected err
+cmp expected-trees out/trees.txt
