@@ -19,6 +19,7 @@ None.
 13. The trees, the encounters and the exit code of a run that fetches are the same with `--keep-unreadable` as without it.
 14. A copy that's reported as kept is there when the run ends, just as the finder left it.
 15. A run that finds no clump never replaces my trees.
+16. How fast I read the command's own messages never changes my trees.
 
 ## Other rules
 - A particle that's repeated in a clump counts once.

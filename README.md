@@ -36,6 +36,8 @@ A snapshot is unreadable if either program fails on it or runs out of time, or i
 
 A list is cut short if it doesn't end with a line feed, even if its last line is a comment. An empty list is a readable snapshot with no clumps. So a list that's cut at a line's end, or to nothing, can't be noticed, and a script around your finder has to pass on the finder's failure in its own exit code. In bash, a pipe needs `set -o pipefail` for that.
 
+If you pause the command's messages, as with Ctrl-S or `2>&1 | less`, the fetching, finding and comparing go on. The messages wait in memory, and the trees are saved once they've been printed. But time still counts toward `--timeout` while the whole command is suspended, as with Ctrl-Z, or while your fetcher or finder waits to print messages of its own. To avoid the second, send standard error to a file.
+
 Nothing is tried again, and a stopped run starts over. New trees replace the earlier ones however many snapshots were unreadable, so long as one had a clump. To keep both, give another `--out`. If no snapshot is readable, or the readable ones have no clumps at all, the run says so and exits with 1. It leaves the earlier trees, and prints no encounters.
 
 ## Keeping an unreadable copy
@@ -114,6 +116,7 @@ Proved, of the steps that a run takes:
 - Unless a copy is kept, its folder is removed after its programs have run, and before its snapshot counts as read or unreadable.
 - A copy is never kept without `--keep-unreadable`, or if the fetcher failed, or if the finder gave a usable list.
 - The command itself never reads the contents of a snapshot or a copy.
+- The tasks that run your programs and compare their lists never print anything themselves.
 - No row is written until every snapshot is in and every comparison is over.
 - A run that reads no clump from any list never saves trees.txt.
 - The encounters are only printed after trees.txt has been saved, and a run that can't print them fails.
@@ -136,6 +139,7 @@ Only tested:
 - The text of trees.txt, and the order of its trees and branches. Runs with random delays, and with jobs that finish in random orders, are compared row by row with a simple model.
 - The peak masses, and the text and order of the list of encounters. They're compared with the same model.
 - The schedule's jobs are all done, side by side, so a run ends if your programs do.
+- A run goes on while its messages are paused, and prints them all in the end.
 - Your disk really stays within `--on-disk`. That needs a kept copy to be removed when the schedule gives it up, and an earlier run's copies to be removed at the start.
 - Each copy goes in a folder of its own, and is what the finder is given.
 - Which copies are kept in the end, that they're as the finder left them, and the `kept` lines.

@@ -7,6 +7,7 @@ import io
 import printf
 import ./catalog { Catalog }
 import ./copies
+import ./messages
 
 // Fetched snapshots go in `scratch`, each in a folder of its own. If the finder fails on one and
 // `keeps_unreadable` is set, that folder is moved to `kept`.
@@ -90,7 +91,7 @@ fn Finder.run_on_copy(
 fn Finder.keep(self, snapshot: Str, number: Int, folder: Path) -> Bool {
   if copies.is_empty(folder) { return false }
   as_cleanup(() => copies.move(folder, @kept, number)) catch e {
-    io.print_error("{snapshot}: can't keep its copy: {e}")
+    messages.say("{snapshot}: can't keep its copy: {e}")
     return false
   }
 
@@ -108,7 +109,7 @@ pub fn Finder.report_kept(self, number: Int, snapshot: Str) {
   folder: Path = "{@kept}/{number}"
   named: Path = "{folder}/{name_of_copy(snapshot)}"
   path = [named, folder].first_where(path => io.exists(path) catch _ { false }) else return
-  io.print_error("kept {printf.replace_control_chars(exec.path_argument(path))}")
+  messages.say("kept {printf.replace_control_chars(exec.path_argument(path))}")
 }
 
 // A copy keeps its snapshot's name, from which a finder may take the format or the number.

@@ -10,6 +10,7 @@ import ./descent
 import ./encounters
 import ./finder { Finder }
 import ./matching { MinShared }
+import ./messages
 import ./order
 import ./pipeline { Pipeline }
 import ./report
@@ -177,12 +178,16 @@ fn build_trees(options: Options) -> u8 {
     follows_flybys: options.flybys,
   }
 
-  progress = pipeline.run() catch e {
+  progress = with messages.Unprinted = messages.new_queue() {
+    messages.print_during(() => pipeline.run())
+  } catch e {
     tidy(kept)
     fail e
   }
 
   tidy(kept)
+
+  // allow(slow-guard): checking that the run is done takes one pass over its snapshots.
   (trees, moves) = progress.finish()
   copies.remove(scratch)
 

@@ -2,11 +2,11 @@
 // jobs to workers, which share nothing with each other.
 import cores
 import error
-import io
 import queue
 import tasks
 import ./finder { Finder, Unreadable }
 import ./matching { MinShared }
+import ./messages
 import ./progress { Job, Outcome, Progress }
 import ./schedule { Limits, Turn }
 
@@ -91,7 +91,7 @@ fn Pipeline.perform(self, job: Job) -> Outcome {
 
 fn Pipeline.make_room(self, kept: Int) {
   @finder.remove_kept(kept)
-  io.print_error("{@snapshots[kept]}: removed its copy, to stay within --on-disk {@limits.finders}")
+  messages.say("{@snapshots[kept]}: removed its copy, to stay within --on-disk {@limits.finders}")
 }
 
 fn Pipeline.find(self, snapshot: Int) -> Outcome {
@@ -108,10 +108,10 @@ fn Pipeline.find(self, snapshot: Int) -> Outcome {
 
   name = @snapshots[snapshot]
   list = @finder.list_clumps(snapshot, name) catch Unreadable(e) {
-    io.print_error("{name}: unreadable: {e.reason}")
+    messages.say("{name}: unreadable: {e.reason}")
     return :unreadable(snapshot, e.reason, e.is_kept)
   }
 
-  io.print_error("{name}: {list.clumps.size.with_noun("clump", "clumps")}")
+  messages.say("{name}: {list.clumps.size.with_noun("clump", "clumps")}")
   :found(snapshot, list)
 }
