@@ -22,3 +22,25 @@ expect_refusal() {
 }
 
 cat a | expect_refusal 'standard input' a /dev/stdin c
+
+# So is any other name that leads there, whatever standard input is.
+ln -s /dev/stdin input
+ln -s input chained
+ln -s /dev/fd descriptors
+ln -s chained "$(printf 'b\351')"
+for name in /dev/stdin /dev/fd/0 /proc/self/fd/0 /proc/thread-self/fd/0 //dev/./stdin \
+  /dev/fd/../fd/0 input "$PWD/chained" descriptors/0 "$(printf 'b\351')"; do
+  for option in '' '--fetch cp'; do
+    cat a | expect_refusal 'standard input' $option a "$name" c
+    expect_refusal 'standard input' $option a "$name" c < a
+    expect_refusal 'standard input' $option a "$name" c < /dev/null
+  done
+done
+
+# A file that's given by its own name is fine, even if standard input comes from it too.
+mkdir -p dev/fd
+tee dev/stdin < a > dev/fd/0
+ln -s a link
+for name in a link dev/stdin dev/fd/0 /dev/null; do
+  "$PROGRAM" --finder cat --out out a $name c < $name 2> err || { cat err; exit 1; }
+done
