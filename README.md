@@ -34,6 +34,8 @@ Your finder may list a subclump's particles in its host too. A particle that's i
 
 A snapshot is unreadable if either program fails on it or runs out of time, or if its list is malformed or cut short. The exit code is 0 if all were readable, 3 if the trees were written without some, 1 if the run failed, and 2 for a bad command line, such as a snapshot that's in the output's scratch folder or galaxy-trees.kept, or is trees.txt.
 
+A snapshot can't be piped in, since the fetcher and the finder don't get the command's standard input. So the run refuses /dev/stdin, /dev/fd/0, /proc/self/fd/0 and /proc/thread-self/fd/0 with exit code 2, along with any other spelling or chain of links that leads to one. A file that's given by its own name is fine, even if standard input comes from it too. A name that only your program takes for standard input, such as `file:/dev/stdin`, isn't caught.
+
 A list is cut short if it doesn't end with a line feed, even if its last line is a comment. An empty list is a readable snapshot with no clumps. So a list that's cut at a line's end, or to nothing, can't be noticed, and a script around your finder has to pass on the finder's failure in its own exit code. In bash, a pipe needs `set -o pipefail` for that.
 
 If you pause the command's messages, as with Ctrl-S or `2>&1 | less`, the fetching, finding and comparing go on. The messages wait in memory, and the trees are saved once they've been printed. But time still counts toward `--timeout` while the whole command is suspended, as with Ctrl-Z, or while your fetcher or finder waits to print messages of its own. To avoid the second, send standard error to a file.

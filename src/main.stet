@@ -2,6 +2,7 @@
 import cli
 import error
 import exec
+import file_details
 import io
 import sockets
 import tasks
@@ -14,6 +15,7 @@ import ./messages
 import ./order
 import ./pipeline { Pipeline }
 import ./report
+import ./routes
 import ./schedule { Limit, Limits }
 
 // Links clumps across a simulation's snapshots, and writes their merger trees.
@@ -84,6 +86,8 @@ fn tidy(kept: Path) {
   _ = as_cleanup(() => io.remove_folder_if_empty(kept, durable: false)) catch _ {}
 }
 
+fn refuse(reason: LogLine) -> u8 { cli.report(cli.invalid("galaxy-trees", reason)) }
+
 // The trees were written, but they bridge a snapshot that the user may want to look at.
 const exit_some_unreadable: u8 = 3
 
@@ -127,6 +131,8 @@ fn build_trees(options: Options) -> u8 {
     io.exists,
     io.is_within,
     io.is_same_file,
+    io.real_path,
+    file_details.link_target,
     io.make_folders,
     io.lock,
     copies.remove,
@@ -143,13 +149,16 @@ fn build_trees(options: Options) -> u8 {
   scratch: Path = "{out}/.galaxy-trees.scratch"
   output: Path = "{out}/trees.txt"
   kept: Path = "{out}/galaxy-trees.kept"
+  paths = options.snapshots.map(snapshot => snapshot.path())
+  if routes.find_standard_input(paths) is some(at) {
+    return refuse("{options.snapshots[at]} is standard input, so save it as a file first")
+  }
+
   at_risk = snapshot_within(options.snapshots, scratch)
     else snapshot_within(options.snapshots, output)
     else snapshot_through(options.snapshots, kept)
   if at_risk is some(snapshot) {
-    return cli.report(
-      cli.invalid("galaxy-trees", "{snapshot} is among the files that a run removes or replaces")
-    )
+    return refuse("{snapshot} is among the files that a run removes or replaces")
   }
 
   io.make_folders(out)

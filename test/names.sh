@@ -44,3 +44,7 @@ ln -s a link
 for name in a link dev/stdin dev/fd/0 /dev/null; do
   "$PROGRAM" --finder cat --out out a $name c < $name 2> err || { cat err; exit 1; }
 done
+
+# Looking up names needs no working folder.
+mkdir gone
+(top=$PWD && cd gone && rmdir ../gone && "$PROGRAM" --finder cat --out "$top/out" ../a 2> ../err)

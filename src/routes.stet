@@ -1,0 +1,75 @@
+// Follows a name a step at a time, as the system does, to see what it passes on the way. Where it
+// ends up isn't enough, since a link leaves no trace there, and a broken one ends up nowhere.
+import file_details
+import io
+import system
+
+// A path with no link before its last name. It needn't exist, and the root is "". It's absolute,
+// unless the working folder's own path can't be found.
+type Stop = Text
+
+data Route { stops: List<Stop>, end: Stop }
+
+type Step = enter(name: Text) | finish_link(Stop)
+
+fn follow(path: Path) -> Route {
+  // The next step is the last.
+  var steps = steps_of(path.display()), at = ""
+  if not path.display().starts_with("/") {
+    steps.append(steps_of(io.real_path("."))) catch _ { at = "." }
+  }
+
+  // Where each link led, or none while it's being followed. No link is followed twice.
+  var links = Map<Stop, Stop?>()
+  var stops = List<Stop>()
+  while steps.pop() is some(step) {
+    match step {
+      :finish_link(link) => links[link] = at
+      :enter("" | ".") => {}
+      :enter("..") => at = parent_of(at)
+      :enter(name) => {
+        stop = "{at}/{name}"
+        stops.push(stop)
+        if links.get(stop) is some(led_to) {
+          at = led_to else break  // The links go round in a circle.
+        } else if link_target(stop) is some(target) {
+          links[stop] = none
+          steps.push(:finish_link(stop))
+          steps.append(steps_of(target))
+          if target.starts_with("/") { at = "" }
+        } else {
+          at = stop
+        }
+      }
+    }
+  }
+
+  Route { stops, end: at }
+}
+
+fn steps_of(path: Str) -> List<Step> { path.split('/').map(name => Step.enter(name)).reversed() }
+
+fn parent_of(stop: Stop) -> Stop {
+  (parent, name) = stop.cut_last('/')
+  if stop == "." or name == ".." { "{stop}/.." } else { parent }
+}
+
+expect parent_of("/a/b") == "/a" and parent_of("/a") == "" and parent_of("") == ""
+expect parent_of("./a") == "." and parent_of(".") == "./.." and parent_of("./..") == "./../.."
+
+// What can't be looked up counts as no link, since the fetcher or the finder has to judge that
+// name.
+fn link_target(stop: Stop) -> Text? {
+  // allow(over-limits): a link may lead anywhere, and `may read anything` allows looking it up.
+  target = file_details.link_target(path_of(stop)) catch _ { return none }
+  system.decode_file_name(target)
+}
+
+fn path_of(stop: Stop) -> Path { system.any_path(stop) }
+
+// Returns the first of the paths that leads to standard input, as opposed to the file behind it.
+pub fn find_standard_input(paths: [Path]) -> Int? {
+  folders: List<Path> = ["/dev/fd", "/proc/self/fd", "/proc/thread-self/fd"]
+  inputs = folders.map(folder => "{follow(folder).end}/0") + ["/dev/stdin"]
+  paths.find_where(path => follow(path).stops.any(stop => inputs.has(stop)))
+}
