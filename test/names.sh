@@ -48,3 +48,13 @@ done
 # Looking up names needs no working folder.
 mkdir gone
 (top=$PWD && cd gone && rmdir ../gone && "$PROGRAM" --finder cat --out "$top/out" ../a 2> ../err)
+
+# A link into galaxy-trees.kept is refused before that folder is there.
+echo "ln -s out/galaxy-trees.kept/0/a again; echo '1: 1 2'" > script
+"$PROGRAM" --finder sh --out out script 2> err
+expect_refusal 'again is among the files' --fetch cp --keep-unreadable a c again
+
+# So it is if the kept copy is itself a link.
+mkdir -p out/galaxy-trees.kept/0
+ln -s "$PWD/a" out/galaxy-trees.kept/0/a
+expect_refusal 'again is among the files' a c again
