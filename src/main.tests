@@ -1126,3 +1126,59 @@ test "a run writes trees just if it found a clump, and leaves its kept copies ei
     }
   })
 }
+
+// A link to a file, or to the folder that it's in.
+data Hop { is_absolute: Bool, is_to_folder: Bool }
+
+// Makes a chain of links, and returns a name that leads through them all to folder/h.
+fn name_through(hops: [Hop], folder: Str) -> Text {
+  var parent = copy folder, file = "h"
+  for number, hop in hops {
+    start = if hop.is_absolute { "/here" } else { ".." }
+    target = if hop.is_to_folder { "{start}/{parent}" } else { "{start}/{parent}/{file}" }
+    io.make_folders("./hop{number}")
+    file_details.make_symlink(system.any_path(target), "./hop{number}/link")
+    parent = if hop.is_to_folder { "hop{number}/link" } else { "hop{number}" }
+    if not hop.is_to_folder { file = "link" }
+  }
+
+  "{parent}/{file}"
+}
+
+type ChainEnd = no_output_yet | missing | file | link_out | broken_link
+
+test "a chain of links is refused just if it enters a folder that the run removes" (
+  hops: List<Hop>,
+  end: ChainEnd,
+  is_output_linked: Bool,
+) {
+  (folder, is_removed) = each(
+    ("new/galaxy-trees.kept/0", true),
+    ("new/.galaxy-trees.scratch/0", true),
+    ("new/galaxy-trees.kept-1/0", false),
+    ("other/galaxy-trees.kept/0", false),
+  )
+  with_tool(() => {
+    write_file("a", "particles")
+    last = system.any_path("{folder}/h")
+    if end is not :no_output_yet { write_file("new/trees.txt", "old trees") }
+    if end is :file { write_file("{folder}/h", "particles") }
+    if end is :link_out | :broken_link {
+      io.make_folders(system.any_path(folder))
+      file_details.make_symlink(if end is :link_out { "/here/a" } else { "/here/nowhere" }, last)
+    }
+
+    file_details.make_symlink(".", "same")
+    name = name_through(hops.first_items(5), folder)
+    before = (io.stat_no_follow(last), folders_in("new"), read_file("new/trees.txt"))
+    lists("a", "1: 1\n")
+    Exec.register("fof", Script { code: 1 }, [name])
+    out = if is_output_linked { "same/new" } else { "new" }
+    result = run_command("--finder fof --out {out} a {name} a")
+    expect result.exit_code == if is_removed { 2 } else { 3 }
+    if is_removed {
+      expect Exec.calls.is_empty()
+      expect (io.stat_no_follow(last), folders_in("new"), read_file("new/trees.txt")) == before
+    }
+  })
+}
