@@ -36,5 +36,5 @@ None.
 - A run that's stopped or fails before its last snapshot is in leaves the copies that it has kept, but prints no `kept` lines.
 - A run that's refused, for its command line or for another run, leaves galaxy-trees.kept as it was.
 - A snapshot's name can't begin with - or +, which a program could take for an option. Snapshots are numbered from 0.
-- A snapshot is refused if its name goes through a folder named .galaxy-trees.scratch, or leads into the output's scratch folder or to its trees.txt, or leads into or through its galaxy-trees.kept, even if that isn't there yet. Links are followed, but a second mount or a fetcher's own way of naming isn't seen through. A name that can't be followed is left to the fetcher or the finder.
+- A snapshot is refused if its name goes through a folder named .galaxy-trees.scratch, or leads to the output's trees.txt, or leads into or through its scratch folder or galaxy-trees.kept, even if that folder isn't there yet. Any chain of links is followed, even a broken one, but a fetcher's own way of naming isn't seen through, and a second mount may not be. Any other name that can't be followed is left to the fetcher or the finder.
 - Trees are in order of their last clumps: latest snapshot first, and then lowest clump number. Progenitors that share equally many particles are in that order too.

@@ -51,7 +51,7 @@ If a snapshot was fetched but turns out unreadable, its copy is kept as galaxy-t
 
 **Kept copies count toward `--on-disk`,** so that they can't fill your disk. Each leaves one place fewer for fetching, which slows the rest of the run. If they have every place and a snapshot is still to be fetched, the one with the highest number is removed, with a message. So `--on-disk 3` keeps the first two, and the run's last snapshot if that's unreadable too, and `--on-disk 1` can only keep the last. Raise it by as many copies as you have room to keep.
 
-The copies stay after the run, even if it found no readable snapshot or no clump. The next run with the same `--out` removes them, with or without the option, so to try a finder on one, give another `--out`. A run refuses a snapshot that it would remove.
+The copies stay after the run, even if it found no readable snapshot or no clump. The next run with the same `--out` removes them, with or without the option, so to try a finder on one, give another `--out`. A run refuses a snapshot whose name leads into its own galaxy-trees.kept or scratch folder, through any chain of links, even if that folder isn't there yet.
 
 ## The trees
 The example has a damaged snapshot, so it exits with 3, and writes this to tmp/example/trees.txt:
@@ -145,7 +145,8 @@ Only tested:
 - Your disk really stays within `--on-disk`. That needs a kept copy to be removed when the schedule gives it up, and an earlier run's copies to be removed at the start.
 - Each copy goes in a folder of its own, and is what the finder is given.
 - Which copies are kept in the end, that they're as the finder left them, and the `kept` lines.
-- `--keep-unreadable` changes no trees, encounters or exit code. REVIEWS.md has two rare exceptions.
+- `--keep-unreadable` changes no trees, encounters or exit code. REVIEWS.md has a rare exception, for a bad copy that can't be removed.
+- Which names are refused, for leading to standard input or into a folder that the run removes.
 - Your snapshots are left as they were. But one that's in the output's scratch folder or galaxy-trees.kept can be lost if its name hides that, as a name that only your fetcher understands does.
 - The options' defaults, the exit codes and the warning about the snapshots' order.
 - After a signal, a crash, a power cut or a failing disk, trees.txt is the old file or a whole new one.

@@ -54,31 +54,12 @@ type Timeout = Duration where it > 0s, "has to be above 0"
 
 fn Options.snapshot_names(self) -> List<Text> { @snapshots.map(snapshot => copy snapshot.text()) }
 
-// Returns a snapshot that would be lost if `doomed` were removed or replaced.
-fn snapshot_within(snapshots: [SnapshotName], doomed: Path) -> SnapshotName? {
+// Finds a snapshot that would be lost if `doomed` were replaced.
+fn find_within(snapshots: [Path], doomed: Path) -> Int? {
   if not io.exists(doomed) { return none }
-  for snapshot in snapshots {
-    // A name that can't be followed is left to the fetcher or the finder, so that it's bridged.
-    if io.is_within(snapshot.path(), doomed) catch _ { false } { return snapshot }
-  }
 
-  none
-}
-
-// Returns a snapshot whose name leads into `folder`, or through it, since a kept copy may be a link
-// to somewhere else. The folder needn't exist yet, as the run itself may make it.
-fn snapshot_through(snapshots: [SnapshotName], folder: Path) -> SnapshotName? {
-  for snapshot in snapshots {
-    if io.is_within(snapshot.path(), folder) catch _ { false } { return snapshot }
-
-    var parent = snapshot.setting()
-    for _ in snapshot.text().split('/') {
-      parent = parent.parent_folder()
-      if io.is_same_file("{parent}", folder) catch _ { false } { return snapshot }
-    }
-  }
-
-  none
+  // A name that can't be followed is left to the fetcher or the finder, so that it's bridged.
+  snapshots.find_where(snapshot => io.is_within(snapshot, doomed) catch _ { false })
 }
 
 // The folder is left empty if its only copy had to give way. That's no reason for a run to fail.
@@ -154,11 +135,11 @@ fn build_trees(options: Options) -> u8 {
     return refuse("{options.snapshots[at]} is standard input, so save it as a file first")
   }
 
-  at_risk = snapshot_within(options.snapshots, scratch)
-    else snapshot_within(options.snapshots, output)
-    else snapshot_through(options.snapshots, kept)
-  if at_risk is some(snapshot) {
-    return refuse("{snapshot} is among the files that a run removes or replaces")
+  at_risk = routes.find_through(paths, scratch)
+    else find_within(paths, output)
+    else routes.find_through(paths, kept)
+  if at_risk is some(at) {
+    return refuse("{options.snapshots[at]} is among the files that a run removes or replaces")
   }
 
   io.make_folders(out)

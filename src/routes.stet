@@ -4,6 +4,26 @@ import file_details
 import io
 import system
 
+// Finds a path that leads to standard input, as opposed to the file behind it.
+pub fn find_standard_input(paths: [Path]) -> Int? {
+  folders = ["/dev/fd", "/proc/self/fd", "/proc/thread-self/fd"]
+  inputs = folders.map(folder => "{follow(folder).end}/0") + ["/dev/stdin"]
+  paths.find_where(path => follow(path.display()).stops.any(stop => inputs.has(stop)))
+}
+
+// Finds a path that leads into `folder`, even if a link there leads out again. The folder needn't
+// exist yet, as the run itself may make it, and a link of that name would be replaced by it.
+pub fn find_through(paths: [Path], folder: Path) -> Int? {
+  written = folder.display()
+  (parent, some(name)) = written.cut_last('/') else panic("the folder is named from its parent")
+  entrance = "{follow("{parent}/").end}/{name}"
+  exists = io.exists(folder) catch _ { false }
+  paths.find_where(path => follow(path.display()).stops.any(stop => {
+    stop == entrance
+      or (exists and (io.is_same_file(system.any_path(stop), folder) catch _ { false }))
+  }))
+}
+
 // A path with no link before its last name. It needn't exist, and the root is "". It's absolute,
 // unless the working folder's own path can't be found.
 type Stop = Text
@@ -12,10 +32,10 @@ data Route { stops: List<Stop>, end: Stop }
 
 type Step = enter(name: Text) | finish_link(Stop)
 
-fn follow(path: Path) -> Route {
+fn follow(path: Str) -> Route {
   // The next step is the last.
-  var steps = steps_of(path.display()), at = ""
-  if not path.display().starts_with("/") {
+  var steps = steps_of(path), at = ""
+  if not path.starts_with("/") {
     steps.append(steps_of(io.real_path("."))) catch _ { at = "." }
   }
 
@@ -60,16 +80,6 @@ expect parent_of("./a") == "." and parent_of(".") == "./.." and parent_of("./.."
 // What can't be looked up counts as no link, since the fetcher or the finder has to judge that
 // name.
 fn link_target(stop: Stop) -> Text? {
-  // allow(over-limits): a link may lead anywhere, and `may read anything` allows looking it up.
-  target = file_details.link_target(path_of(stop)) catch _ { return none }
+  target = file_details.link_target(system.any_path(stop)) catch _ { return none }
   system.decode_file_name(target)
-}
-
-fn path_of(stop: Stop) -> Path { system.any_path(stop) }
-
-// Returns the first of the paths that leads to standard input, as opposed to the file behind it.
-pub fn find_standard_input(paths: [Path]) -> Int? {
-  folders: List<Path> = ["/dev/fd", "/proc/self/fd", "/proc/thread-self/fd"]
-  inputs = folders.map(folder => "{follow(folder).end}/0") + ["/dev/stdin"]
-  paths.find_where(path => follow(path).stops.any(stop => inputs.has(stop)))
 }

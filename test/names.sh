@@ -58,3 +58,21 @@ expect_refusal 'again is among the files' --fetch cp --keep-unreadable a c again
 mkdir -p out/galaxy-trees.kept/0
 ln -s "$PWD/a" out/galaxy-trees.kept/0/a
 expect_refusal 'again is among the files' a c again
+
+# A chain of links may be longer than the system would follow, or cross itself over and over.
+ln -s again chain-0
+ln -s . twice-0
+for n in $(seq 100); do
+  ln -s chain-$((n - 1)) chain-$n
+  ln -s twice-$((n - 1))/twice-$((n - 1)) twice-$n
+done
+
+expect_refusal 'is among the files' a twice-100/chain-100
+
+# galaxy-trees.kept may itself be a link, whether or not it's broken.
+rm -r out/galaxy-trees.kept
+ln -s ../larger out/galaxy-trees.kept
+expect_refusal 'again is among the files' a again
+mkdir larger
+expect_refusal 'again is among the files' a again
+expect_refusal 'is among the files' a larger/b
