@@ -1,5 +1,7 @@
 # Reviews
 
+The three bugs below have since been fixed, and a run with no clumps now fails. The owner chose to leave the other points as they are.
+
 ## 2027-01-08, of cbab690
 Two small bugs, both in how a snapshot is named. Nothing was wrong in the links, flybys or encounters that were worked out from the lists.
 
