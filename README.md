@@ -145,7 +145,7 @@ Only tested:
 - Your disk really stays within `--on-disk`. That needs a kept copy to be removed when the schedule gives it up, and an earlier run's copies to be removed at the start.
 - Each copy goes in a folder of its own, and is what the finder is given.
 - Which copies are kept in the end, that they're as the finder left them, and the `kept` lines.
-- `--keep-unreadable` changes no trees, encounters or exit code. REVIEWS.md has a rare exception, for a bad copy that can't be removed.
+- `--keep-unreadable` changes no trees, encounters or exit code. The one exception is a bad copy that can't be removed.
 - Which names are refused, for leading to standard input or into a folder that the run removes.
 - Your snapshots are left as they were. But one that's in the output's scratch folder or galaxy-trees.kept can be lost if its name hides that, as a name that only your fetcher understands does.
 - The options' defaults, the exit codes and the warning about the snapshots' order.
