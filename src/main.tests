@@ -301,6 +301,40 @@ test "a subclump that stays in its host is no encounter, and the heading is stil
   })
 }
 
+test "a clump that shares too few with its host merges later, when it shares enough" {
+  with_tool(() => {
+    result = build_from(
+      [
+        "1: 1 2 3 4\n2: 11 12\n3: 21 22 23\n",
+        "1: 1 2 3 4 11 12 21\n",
+        "1: 1 2 3 4 11 12 21 22 23\n",
+      ],
+      "--min-shared 2 --encounters",
+    )
+    expect result.exit_code == 0
+    expect result.stdout == table_of(["merger 0 2 2 1 1 4 2", "merger 0 3 3 2 1 7 3"])
+  })
+}
+
+test "a clump that two hosts share equally merges into the one with the lower number" {
+  with_tool(() => {
+    result = build_from(
+      ["1: 1 2 3\n2: 4 5 6 7\n3: 11 12\n", "10: 4 5 6 7 11\n9: 1 2 3 12\n"],
+      "--encounters",
+    )
+    expect result.exit_code == 0 and result.stdout == table_of(["merger 0 3 2 1 9 3 1"])
+  })
+}
+
+test "of progenitors that share equally, all but the latest with the lowest number are mergers" {
+  with_tool(() => {
+    result =
+      build_from(["1: 1 2 7 8 9\n", "5: 5 6\n4: 3 4 10\n", "6: 1 2 3 4 5 6\n"], "--encounters")
+    expect result.exit_code == 0
+    expect result.stdout == table_of(["merger 0 1 5 2 6 3 2", "merger 1 5 2 2 6 3 2"])
+  })
+}
+
 test "a run that fails prints no encounters" {
   (finder_code, denied) = each((1, "elsewhere"), (0, "out/trees.txt"))
   with_tool(() => {
@@ -346,6 +380,34 @@ test "a list that's cut in a comment is unreadable too" {
     result = build_from(["1: 1 2 3\n# finished in 4"])
     expect result.exit_code == 1 and result.stdout == "" and result.stderr.contains("cut short")
     expect read_file("out/trees.txt") is none
+  })
+}
+
+test "a list may have comments, blank space, CR LF, repeated particles and the largest numbers" {
+  with_tool(() => {
+    (largest, next) = ("18446744073709551615", "18446744073709551614")
+    result = build_from(
+      [
+        "# finder 2.0\r\n\r\n{largest}: {largest} {largest} {next}\r\n 0 :\t0 1 2 \r\n",
+        "{next}: 0 1 2 {largest}\n# done\n",
+      ],
+      "--on-disk 1 --comparisons 1 --encounters",
+    )
+    expect result.exit_code == 0
+    expect result.stdout == table_of(["merger 0 {largest} 2 1 {next} 3 1"])
+  })
+}
+
+test "a list that repeats a clump is bridged, and uses up none of the look-ahead" {
+  with_tool(() => {
+    lists("a", "1: 1 2 3\n2: 11 12\n3: 21 22\n")
+    lists("twice", "1: 1 2 3\n1: 11 12\n")
+    Exec.register("fof", Script { code: 1 }, ["missing"])
+    lists("d", "1: 1 2 3 11 12\n")
+    lists("e", "1: 1 2 3 11 12 21 22\n")
+    result = build("--look-ahead 1 --encounters a twice missing d e")
+    expect result.exit_code == 3 and result.stderr.contains("already listed")
+    expect result.stdout == table_of(["merger 0 2 2 3 1 3 2"])
   })
 }
 

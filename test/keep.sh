@@ -88,6 +88,13 @@ grep -q -e --fetch err
 [ ! -s printed ]
 [ ! -e fresh ]
 
+# A copy that gives way to the next snapshot leaves nothing behind.
+echo junk > bad
+expect_exit 3 --finder cat --fetch cp --keep-unreadable --on-disk 1 --out out bad a
+grep -q 'removed its copy' err
+[ ! -s printed ]
+[ ! -e $kept ]
+
 # A finder that's late or leaves a process running has stopped writing by the time that it's kept.
 cat > unruly-finder <<'END'
 #!/bin/sh

@@ -45,6 +45,11 @@ for name in a link dev/stdin dev/fd/0 /dev/null; do
   "$PROGRAM" --finder cat --out out a $name c < $name 2> err || { cat err; exit 1; }
 done
 
+# A run would replace its own trees.txt.
+cp a out/trees.txt
+expect_refusal 'removes or replaces' a out/trees.txt
+cmp a out/trees.txt
+
 # Looking up names needs no working folder.
 mkdir gone
 (top=$PWD && cd gone && rmdir ../gone && "$PROGRAM" --finder cat --out "$top/out" ../a 2> ../err)

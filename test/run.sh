@@ -28,7 +28,9 @@ expect_rows '0 1 5 3 -1 -1 0 -' '0 0 1 2 1 5 2 -' '0 0 2 1 1 5 1 -'
 expect_exit 3 --finder cat --out out a missing 'b b'
 expect_rows '0 2 5 3 -1 -1 0 -' '0 0 1 2 2 5 2 unreadable' '0 0 2 1 2 5 1 unreadable'
 
-expect_exit 1 --finder ./no-such-finder --out out a
+expect_exit 1 --finder ./no-such-finder --encounters --out out a > printed
+grep -q "can't run the finder" err
+[ ! -s printed ]
 
 # A run that finds no clump leaves those trees, and prints no encounters.
 cp out/trees.txt earlier
