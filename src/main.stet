@@ -13,9 +13,10 @@ import ./finder { Finder }
 import ./matching { MinShared }
 import ./messages
 import ./order
+import ./output { Output }
 import ./pipeline { Pipeline }
+import ./refusals { SnapshotName }
 import ./report
-import ./routes
 import ./schedule { Limit, Limits }
 
 // Links clumps across a simulation's snapshots, and writes their merger trees.
@@ -44,28 +45,9 @@ Options is cli.Cli {
 
 type Snapshots = List<SnapshotName> where it.size > 0
 
-// A name may only mean something to the fetcher, so its spelling is checked too.
-type SnapshotName = cli.File
-  where it.text().get(0) is not some('-' | '+'), "can't begin with - or +",
-    not it.text().split('/').has(".galaxy-trees.scratch"),
-    "can't be in a scratch folder, which a run empties"
-
 type Timeout = Duration where it > 0s, "has to be above 0"
 
 fn Options.snapshot_names(self) -> List<Text> { @snapshots.map(snapshot => copy snapshot.text()) }
-
-// Finds a snapshot that would be lost if `doomed` were replaced.
-fn find_within(snapshots: [Path], doomed: Path) -> Int? {
-  if not io.exists(doomed) { return none }
-
-  // A name that can't be followed is left to the fetcher or the finder, so that it's bridged.
-  snapshots.find_where(snapshot => io.is_within(snapshot, doomed) catch _ { false })
-}
-
-// The folder is left empty if its only copy had to give way. That's no reason for a run to fail.
-fn tidy(kept: Path) {
-  _ = as_cleanup(() => io.remove_folder_if_empty(kept, durable: false)) catch _ {}
-}
 
 fn refuse(reason: LogLine) -> u8 { cli.report(cli.invalid("galaxy-trees", reason)) }
 
@@ -126,40 +108,21 @@ fn build_trees(options: Options) -> u8 {
 
   Options { on_disk, comparisons, look_ahead, min_shared, .. } = options
   snapshots = options.snapshot_names()
-  out = options.out.path()
-  scratch: Path = "{out}/.galaxy-trees.scratch"
-  output: Path = "{out}/trees.txt"
-  kept: Path = "{out}/galaxy-trees.kept"
-  paths = options.snapshots.map(snapshot => snapshot.path())
-  if routes.find_standard_input(paths) is some(at) {
-    return refuse("{options.snapshots[at]} is standard input, so save it as a file first")
-  }
+  output = Output(options.out)
+  if refusals.reason_to_refuse(options.snapshots, output) is some(reason) { return refuse(reason) }
 
-  at_risk = routes.find_through(paths, scratch)
-    else find_within(paths, output)
-    else routes.find_through(paths, kept)
-  if at_risk is some(at) {
-    return refuse("{options.snapshots[at]} is among the files that a run removes or replaces")
-  }
-
-  io.make_folders(out)
-  _lock = io.lock("{out}/.galaxy-trees.lock", 0s) catch io.Error { reason: :busy, .. } {
-    fail error.other("another run is using {options.out}")
-  }
-
+  _lock = output.lock()
   if order.warning(snapshots) is some(warning) { io.print_error("galaxy-trees: {warning}") }
 
-  // Copies that an earlier run kept or left behind would be on top of this run's limit.
-  copies.remove(kept)
-  copies.remove(scratch)
+  output.remove_earlier_copies()
 
   pipeline = Pipeline {
     snapshots,
     finder: Finder {
       program: options.finder,
       fetcher: options.fetch,
-      scratch,
-      kept,
+      scratch: output.scratch_folder,
+      kept: output.kept_folder,
       keeps_unreadable: options.keep_unreadable,
       timeout: options.timeout else forever,
     },
@@ -169,17 +132,12 @@ fn build_trees(options: Options) -> u8 {
   }
 
   progress = with messages.Unprinted = messages.new_queue() {
-    messages.print_during(() => pipeline.run())
-  } catch e {
-    tidy(kept)
-    fail e
+    output.leaving_no_empty_kept_folder(() => messages.print_during(() => pipeline.run()))
   }
-
-  tidy(kept)
 
   // allow(slow-guard): checking that the run is done takes one pass over its snapshots.
   (trees, moves) = progress.finish()
-  copies.remove(scratch)
+  copies.remove(output.scratch_folder)
 
   unreadable = trees.snapshots.count(snapshot => snapshot is :unreadable(_))
   if unreadable == snapshots.size { fail error.other("no snapshot was readable") }
@@ -187,7 +145,7 @@ fn build_trees(options: Options) -> u8 {
     fail error.other("the finder listed no clumps in any readable snapshot")
   }
 
-  io.save_with(output, add => report.write(trees, moves, snapshots, add))
+  io.save_with(output.trees, add => report.write(trees, moves, snapshots, add))
   if options.encounters {
     io.write_stdout(report.encounter_table(trees, encounters.list(trees, moves))) catch e {
       fail error.other("wrote the trees, but couldn't print the encounters: {e}")

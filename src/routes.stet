@@ -4,35 +4,15 @@ import file_details
 import io
 import system
 
-// Finds a path that leads to standard input, as opposed to the file behind it.
-pub fn find_standard_input(paths: [Path]) -> Int? {
-  folders = ["/dev/fd", "/proc/self/fd", "/proc/thread-self/fd"]
-  inputs = folders.map(folder => "{follow(folder).end}/0") + ["/dev/stdin"]
-  paths.find_where(path => follow(path.display()).stops.any(stop => inputs.has(stop)))
-}
-
-// Finds a path that leads into `folder`, even if a link there leads out again. The folder needn't
-// exist yet, as the run itself may make it, and a link of that name would be replaced by it.
-pub fn find_through(paths: [Path], folder: Path) -> Int? {
-  written = folder.display()
-  (parent, some(name)) = written.cut_last('/') else panic("the folder is named from its parent")
-  entrance = "{follow("{parent}/").end}/{name}"
-  exists = io.exists(folder) catch _ { false }
-  paths.find_where(path => follow(path.display()).stops.any(stop => {
-    stop == entrance
-      or (exists and (io.is_same_file(system.any_path(stop), folder) catch _ { false }))
-  }))
-}
-
 // A path with no link before its last name. It needn't exist, and the root is "". It's absolute,
 // unless the working folder's own path can't be found.
-type Stop = Text
+pub type Stop = Text
 
-data Route { stops: List<Stop>, end: Stop }
+pub data Route { stops: List<Stop>, end: Stop }
 
 type Step = enter(name: Text) | finish_link(Stop)
 
-fn follow(path: Str) -> Route {
+pub fn follow(path: Str) -> Route {
   // The next step is the last.
   var steps = steps_of(path), at = ""
   if not path.starts_with("/") {
