@@ -70,6 +70,10 @@ pub fn Forest.has_clumps(self) -> Bool {
   @snapshots.any(snapshot => snapshot is :readable(nodes) and nodes.size > 0)
 }
 
+pub fn Forest.count_unreadable(self) -> Int {
+  @snapshots.count(snapshot => snapshot is :unreadable(_))
+}
+
 pub fn Forest.clump(self, snapshot: Int, id: ClumpId) -> Clump {
   proved require has_node(@snapshots, snapshot, id)
 

@@ -7,9 +7,9 @@ import io
 import sockets
 import tasks
 import ./copies
-import ./descent
 import ./encounters
 import ./finder { Finder }
+import ./forest { Forest, Moves }
 import ./matching { MinShared }
 import ./messages
 import ./order
@@ -49,17 +49,28 @@ type Timeout = Duration where it > 0s, "has to be above 0"
 
 fn Options.snapshot_names(self) -> List<Text> { @snapshots.map(snapshot => copy snapshot.text()) }
 
-fn refuse(reason: LogLine) -> u8 { cli.report(cli.invalid("galaxy-trees", reason)) }
-
-// The trees were written, but they bridge a snapshot that the user may want to look at.
-const exit_some_unreadable: u8 = 3
+fn Options.pipeline(self, output: Output) -> Pipeline {
+  Pipeline {
+    snapshots: @snapshot_names(),
+    finder: Finder {
+      program: @finder,
+      fetcher: @fetch,
+      scratch: output.scratch_folder,
+      kept: output.kept_folder,
+      keeps_unreadable: @keep_unreadable,
+      timeout: @timeout else forever,
+    },
+    limits: Limits { finders: @on_disk, comparisons: @comparisons, look_ahead: @look_ahead },
+    min_shared: @min_shared,
+    follows_flybys: @flybys,
+  }
+}
 
 fn build_trees(options: Options) -> u8 {
   // Only the trees of a whole run are written, and they're right for the options that were given.
   claim before report.write(written, moved, names, _) {
     any Pipeline.run(_) returned progress {
-      (options.flybys or descent.are_right_trees(progress.inputs(), written))
-        and progress.ends_in(written, moved)
+      progress.ends_in(written, moved)
         and progress.follows_flybys == options.flybys
         and progress.schedule.limits.look_ahead == options.look_ahead
         and progress.min_shared == options.min_shared
@@ -106,56 +117,61 @@ fn build_trees(options: Options) -> u8 {
     exec.run,
   ]
 
-  Options { on_disk, comparisons, look_ahead, min_shared, .. } = options
-  snapshots = options.snapshot_names()
   output = Output(options.out)
-  if refusals.reason_to_refuse(options.snapshots, output) is some(reason) { return refuse(reason) }
-
-  _lock = output.lock()
-  if order.warning(snapshots) is some(warning) { io.print_error("galaxy-trees: {warning}") }
-
-  output.remove_earlier_copies()
-
-  pipeline = Pipeline {
-    snapshots,
-    finder: Finder {
-      program: options.finder,
-      fetcher: options.fetch,
-      scratch: output.scratch_folder,
-      kept: output.kept_folder,
-      keeps_unreadable: options.keep_unreadable,
-      timeout: options.timeout else forever,
-    },
-    limits: Limits { finders: on_disk, comparisons, look_ahead },
-    min_shared,
-    follows_flybys: options.flybys,
+  if refusals.reason_to_refuse(options.snapshots, output) is some(reason) {
+    return cli.report(cli.invalid("galaxy-trees", reason))
   }
 
+  _lock = output.lock()
+  snapshots = options.snapshot_names()
+  if order.warning(snapshots) is some(warning) { io.print_error("galaxy-trees: {warning}") }
+
+  (trees, moves) = link_clumps(options.pipeline(output), output)
+  fail_unless_worth_saving(trees)
+  io.save_with(output.trees, add => report.write(trees, moves, snapshots, add))
+  if options.encounters { print_encounters(trees, moves) }
+  report_unreadable(trees)
+}
+
+// Runs the pipeline, and clears the folders of copies before and after it.
+fn link_clumps(pipeline: Pipeline, output: Output) -> (Forest, Moves) {
+  output.remove_earlier_copies()
   progress = with messages.Unprinted = messages.new_queue() {
     output.leaving_no_empty_kept_folder(() => messages.print_during(() => pipeline.run()))
   }
 
   // allow(slow-guard): checking that the run is done takes one pass over its snapshots.
-  (trees, moves) = progress.finish()
-  copies.remove(output.scratch_folder)
+  finished = progress.finish()
+  output.remove_scratch_folder()
+  finished
+}
 
-  unreadable = trees.snapshots.count(snapshot => snapshot is :unreadable(_))
-  if unreadable == snapshots.size { fail error.other("no snapshot was readable") }
+fn fail_unless_worth_saving(trees: Forest) {
+  if trees.count_unreadable() == trees.snapshots.size {
+    fail error.other("no snapshot was readable")
+  }
+
   if not trees.has_clumps() {
     fail error.other("the finder listed no clumps in any readable snapshot")
   }
+}
 
-  io.save_with(output.trees, add => report.write(trees, moves, snapshots, add))
-  if options.encounters {
-    io.write_stdout(report.encounter_table(trees, encounters.list(trees, moves))) catch e {
-      fail error.other("wrote the trees, but couldn't print the encounters: {e}")
-    }
+fn print_encounters(trees: Forest, moves: Moves) {
+  io.write_stdout(report.encounter_table(trees, encounters.list(trees, moves))) catch e {
+    fail error.other("wrote the trees, but couldn't print the encounters: {e}")
   }
+}
 
+// The trees were written, but they bridge a snapshot that the user may want to look at.
+const exit_some_unreadable: u8 = 3
+
+// Says how many snapshots the saved trees lack, if any, and returns the exit code.
+fn report_unreadable(trees: Forest) -> u8 {
+  unreadable = trees.count_unreadable()
   if unreadable == 0 { return 0 }
   io.report(
     exit_some_unreadable,
-    "galaxy-trees: wrote the trees without {unreadable} of the {snapshots.size} snapshots",
+    "galaxy-trees: wrote the trees without {unreadable} of the {trees.snapshots.size} snapshots",
   )
 }
 

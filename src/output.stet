@@ -38,8 +38,10 @@ pub fn Output.lock(self) -> io.Lock {
 // Copies that an earlier run kept or left behind would be on top of this run's limit.
 pub fn Output.remove_earlier_copies(self) {
   copies.remove(@kept_folder)
-  copies.remove(@scratch_folder)
+  @remove_scratch_folder()
 }
+
+pub fn Output.remove_scratch_folder(self) { copies.remove(@scratch_folder) }
 
 // Does the work that may keep copies. If their folder is left empty, as when its only copy had to
 // give way, it's then removed, whether or not the work failed.
