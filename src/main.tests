@@ -2,29 +2,24 @@
 import exec { Script }
 import file_details
 import io
-import sim
 import system
 import server/scenarios {
   CommandResult, main_host, read_file, remove_file, run_command, start_command, wait, write_file,
 }
 import ./model { Few, Sky, Universe }
+import ./runs/copy_helpers {
+  Mode, expect_kept, scratch_copy, start_fetching, supply_copies, write_copy,
+}
+import ./runs/helpers {
+  build, build_from, folders_in, lists, printed_for, readable, readable_after, rows, saved,
+  script_for, table_of,
+}
 
 with scenarios
 
-fn with_tool(scene: fn()) {
+// Runs a scene on a machine whose out/trees.txt holds "old trees".
+pub fn with_tool(scene: fn()) {
   scenarios.run(main, autostart: false, files: [("out/trees.txt", "old trees")], scene)
-}
-
-fn lists(snapshot: Str, listing: Str, delay: Duration = 1s) {
-  Exec.register("fof", Script { steps: [:sleep(delay), :stdout(listing)] }, [snapshot])
-}
-
-fn build(arguments: Str) -> CommandResult { run_command("--finder fof --out out {arguments}") }
-
-fn saved() -> Text { read_file("out/trees.txt") else panic("trees.txt is gone") }
-
-fn rows() -> List<Text> {
-  saved().lines().filter(line => not line.starts_with("#")).map(line => copy line)
 }
 
 test "a merger is followed across an unreadable snapshot and a vanished clump" {
@@ -42,13 +37,6 @@ test "a merger is followed across an unreadable snapshot and a vanished clump" {
       "0 0 2 2 3 9 2 unreadable+vanished",
     ]
   })
-}
-
-// Runs the command on a snapshot for each listing. The snapshots are named s0, s1 and so on.
-fn build_from(listings: [Str], options: Str = "") -> CommandResult {
-  names = List.filled_by(listings.size, number => "s{number}")
-  for number, listing in listings { lists(names[number], listing) }
-  build("{options} {names.join(" ")}")
 }
 
 test "a subclump that's listed in its host too leads to itself" {
@@ -114,12 +102,6 @@ test "identical snapshots never show a merger, however their clumps overlap" (
       expect columns[5] == columns[2] or columns[5] == "-1"
     }
   })
-}
-
-// What --encounters prints.
-fn table_of(encounters: [Text]) -> Text {
-  heading = "# kind snapshot clump peak host_snapshot host_clump host_peak shared\n"
-  heading + encounters.map(row => "{row}\n").join("")
 }
 
 // Clump 2 is stripped, falls into clump 1 and comes out again.
@@ -338,7 +320,7 @@ test "of progenitors that share equally, all but the latest with the lowest numb
 test "a run that fails prints no encounters" {
   (finder_code, denied) = each((1, "elsewhere"), (0, "out/trees.txt"))
   with_tool(() => {
-    Exec.register("fof", Script { steps: [:sleep(10s), :stdout("1: 1\n")], code: finder_code })
+    Exec.register("fof", Script { ..readable_after(10s), code: finder_code })
     process = start_command("--finder fof --out out --encounters a b")
     wait(1s)
     main_host().edit_disk(disk => disk.denied = [denied])
@@ -462,7 +444,7 @@ test "a finder or fetcher that leaves a process running makes its snapshot unrea
   (option, role) = each(("", "finder"), ("--fetch get", "fetcher"))
   with_tool(() => {
     Exec.register("get", Script {})
-    Exec.register("fof", Script { steps: [:stdout("1: 1\n")] })
+    Exec.register("fof", readable())
     Exec.killed_leftovers.answer_next(true)
     expect build("{option} --on-disk 1 a b").exit_code == 3
     expect saved().contains("(a): unreadable: the {role} left a process running\n")
@@ -494,7 +476,7 @@ test "as many snapshots are fetched at once as are allowed, which is three by de
   (option, allowed) = each(("", 3), ("--on-disk 1", 1), ("--on-disk 5", 5))
   with_tool(() => {
     Exec.register("get", Script { steps: [:sleep(10s)] })
-    Exec.register("fof", Script { steps: [:sleep(10s), :stdout("1: 1\n")] })
+    Exec.register("fof", readable_after(10s))
     process = start_command("--finder fof --fetch get --out out {option} s s s s s s s s s s")
     wait(5s)
 
@@ -691,7 +673,7 @@ test "an earlier run's kept copies are removed before anything is run, even if t
     write_file("out/galaxy-trees.kept/7/h/part.0", "particles")
     file_details.chmod("out/galaxy-trees.kept/7/h", 0o555)
     Exec.register("get", Script { steps: [:sleep(1m)] })
-    Exec.register("fof", Script { steps: [:sleep(1m), :stdout("1: 1\n")] })
+    Exec.register("fof", readable_after(1m))
     process = start_command("--finder fof {option} --out out a")
     wait(1s)
     expect not io.exists("out/galaxy-trees.kept")
@@ -753,20 +735,6 @@ test "a copy of a read-only folder is removed, and the run goes on" {
   })
 }
 
-type Mode = Int where 0 <= it <= 0o777
-
-// Leaves what a fetcher might, with links to the archive in among it.
-fn write_copy(modes: [Mode; 4]) {
-  top: Path = "out/.galaxy-trees.scratch/0"
-  write_file("{top}/a/parts/0", "particles")
-  file_details.make_symlink("/here/archive", "{top}/a/parts/symbolic")
-  file_details.make_hard_link("archive/a", "{top}/a/parts/hard")
-  file_details.chmod("{top}/a/parts/0", modes[0])
-  file_details.chmod("{top}/a/parts", modes[1])
-  file_details.chmod("{top}/a", modes[2])
-  file_details.chmod(top, modes[3])
-}
-
 test "a copy is removed whatever its modes, and the archive keeps its own" (modes: [Mode; 4]) {
   (is_from_killed_run, finder_code) = each((true, 0), (false, 0), (false, 1))
   with_tool(() => {
@@ -788,51 +756,6 @@ test "a copy is removed whatever its modes, and the archive keeps its own" (mode
     expect file_details.metadata("archive/a", follow: false)?.mode == 0o444
   })
 }
-
-fn scratch_copy(number: Int) -> Text { "out/.galaxy-trees.scratch/{number}/s{number}" }
-
-// Starts a run on s0, s1 and so on, with a script for the finder on each. A fetch takes 10 s.
-fn start_fetching(finders: [Script], options: Str) -> scenarios.HostProcess {
-  Exec.register("get", Script { steps: [:sleep(10s)] })
-  for number, script in finders { Exec.register("fof", script, [scratch_copy(number)]) }
-  names = List.filled_by(finders.size, number => "s{number}")
-  start_command("--finder fof --fetch get --out out {options} {names.join(" ")}")
-}
-
-fn folders_in(parent: Path) -> List<Text> {
-  io.list_names(parent) catch io.Error { reason: :missing, .. } { [] }
-}
-
-// Scripts can't write files, so this writes each copy for the fetcher, and a log beside it. Returns
-// the most snapshots that were on disk at once.
-fn supply_copies(seconds: Int) -> Int {
-  var most = 0
-  for _ in 0..seconds {
-    wait(1s)
-    fetched = folders_in("out/.galaxy-trees.scratch")
-    most = max(most, fetched.size + folders_in("out/galaxy-trees.kept").size)
-    for number in fetched {
-      write_file("out/.galaxy-trees.scratch/{number}/s{number}", "particles {number}")
-      write_file("out/.galaxy-trees.scratch/{number}/log", "log {number}")
-    }
-  }
-
-  most
-}
-
-// Just these snapshots' copies are kept, each with its log, and reported in this order.
-fn expect_kept(numbers: [Int], stderr: Str) {
-  expect stderr.lines().filter(line => line.starts_with("kept")).join("\n")
-    == numbers.map(number => "kept out/galaxy-trees.kept/{number}/s{number}").join("\n")
-  expect io.exists("out/galaxy-trees.kept") == not numbers.is_empty()
-  expect folders_in("out/galaxy-trees.kept") == numbers.map(number => "{number}").sorted()
-  for number in numbers {
-    expect read_file("out/galaxy-trees.kept/{number}/s{number}") == "particles {number}"
-    expect read_file("out/galaxy-trees.kept/{number}/log") == "log {number}"
-  }
-}
-
-fn readable() -> Script { Script { steps: [:stdout("1: 1\n")] } }
 
 test "a copy is kept with its log, however the finder failed on it" {
   finder = each(
@@ -978,10 +901,6 @@ test "a run that's stopped leaves the old trees, and blames no snapshot" {
   })
 }
 
-fn printed_for(universe: Universe) -> Text {
-  if universe.exit_code() == 1 { "" } else { table_of(universe.encounters()) }
-}
-
 fn expect_model_trees(universe: Universe, on_disk: Few, comparisons: Few, is_listed: Bool) {
   with_tool(() => {
     var arguments = "--on-disk {on_disk} --comparisons {comparisons}"
@@ -989,12 +908,7 @@ fn expect_model_trees(universe: Universe, on_disk: Few, comparisons: Few, is_lis
     if universe.flybys { arguments.add(" --flybys") }
     if is_listed { arguments.add(" --encounters") }
     for number, sky in universe.skies {
-      script = Script {
-        steps: [:sleep(1s * Int(sky.seconds)), :stdout(sky.listing())],
-        code: if sky.members is none { 1 } else { 0 },
-      }
-
-      Exec.register("fof", script, ["s{number}"])
+      Exec.register("fof", script_for(sky), ["s{number}"])
       arguments.add(" s{number}")
     }
 
@@ -1054,11 +968,7 @@ test "keeping copies changes no trees, encounters or exit code, and doesn't over
   universe = Universe { skies, look_ahead: 3, min_shared: 1, flybys: true }
   unreadable = List.filled_by(skies.size, i => i).filter(i => skies[i].members is none)
   with_tool(() => {
-    finders = skies.map(sky => Script {
-      steps: [:sleep(1s * Int(sky.seconds)), :stdout(sky.listing())],
-      code: if sky.members is none { 1 } else { 0 },
-    })
-
+    finders = skies.map(sky => script_for(sky))
     process = start_fetching(finders, "--keep-unreadable --flybys --encounters --on-disk {on_disk}")
     expect supply_copies(skies.sum(sky => 11 + Int(sky.seconds))) <= on_disk
     expect process.wait_for_exit(1m) == universe.exit_code()
@@ -1131,7 +1041,7 @@ test "names that both rise and fall get one warning, ahead of the finders, and o
   }
 
   with_tool(() => {
-    Exec.register("fof", Script { steps: [:sleep(10s), :stdout("1: 1\n")] })
+    Exec.register("fof", readable_after(10s))
     process = start_command("--finder fof --out out {given.map(parts => parts.name()).join(" ")}")
     wait(1s)
     early = process.stderr()
