@@ -1,4 +1,5 @@
-// These tests run the real main on a simulated machine, with a scripted finder.
+// These tests run the real main on a simulated machine, with a scripted finder. Those of the
+// command line are here, and runs/ has a file for each other subject.
 import exec { Script }
 import file_details
 import io
@@ -20,88 +21,6 @@ with scenarios
 // Runs a scene on a machine whose out/trees.txt holds "old trees".
 pub fn with_tool(scene: fn()) {
   scenarios.run(main, autostart: false, files: [("out/trees.txt", "old trees")], scene)
-}
-
-test "a merger is followed across an unreadable snapshot and a vanished clump" {
-  with_tool(() => {
-    lists("a", "1: 1 2 3\n2: 4 5\n")
-    lists("b", "1: 1 2 3\n")
-    Exec.register("fof", Script { code: 7 }, ["c"])
-    lists("d", "9: 1 2 3 4 5\n")
-    expect build("a b c d").exit_code == 3
-    expect saved().contains("\n# snapshot 2 (c): unreadable: the finder exited with 7\n")
-    expect rows() == [
-      "0 3 9 5 -1 -1 0 -",
-      "0 1 1 3 3 9 3 unreadable",
-      "0 0 1 3 1 1 3 -",
-      "0 0 2 2 3 9 2 unreadable+vanished",
-    ]
-  })
-}
-
-test "a subclump that's listed in its host too leads to itself" {
-  with_tool(() => {
-    result = build_from(["1: 1 2 3 4 5\n2: 4 5\n", "1: 1 2 3 4 5\n2: 4 5\n"])
-    expect result.exit_code == 0 and result.stdout == ""
-    expect rows()
-      == ["0 1 1 5 -1 -1 0 -", "0 0 1 5 1 1 3 -", "1 1 2 2 -1 -1 0 -", "1 0 2 2 1 2 2 -"]
-  })
-}
-
-test "a subclump with one of its own may lose a particle to its host, and not merge" {
-  with_tool(() => {
-    result = build_from([
-      "1: 1 2 3 4 5 6 7 8\n2: 4 5 6 7 8\n3: 7 8\n",
-      "1: 1 2 3 4 5 6 7 8\n2: 5 6 7 8\n3: 7 8\n",
-    ])
-    expect result.exit_code == 0 and result.stdout == ""
-    expect rows() == [
-      "0 1 1 8 -1 -1 0 -",
-      "0 0 1 8 1 1 3 -",
-      "1 1 2 4 -1 -1 0 -",
-      "1 0 2 5 1 2 2 -",
-      "2 1 3 2 -1 -1 0 -",
-      "2 0 3 2 1 3 2 -",
-    ]
-  })
-}
-
-test "of two clumps with the same particles, the higher number is a tree by itself" {
-  with_tool(() => {
-    result = build_from(["5: 1 2\n4: 2 1 1 1\n", "9: 1 2\n"])
-    expect result.exit_code == 0 and result.stdout == ""
-    expect rows() == ["0 1 9 2 -1 -1 0 -", "0 0 4 2 1 9 2 -", "1 0 5 2 -1 -1 0 -"]
-  })
-}
-
-test "a subclump that dissolves merges into its host" {
-  with_tool(() => {
-    result = build_from(["1: 1 2 3 4 5 6\n2: 5 6\n", "1: 1 2 3 4 5 6\n"])
-    expect result.exit_code == 0 and result.stdout == ""
-    expect rows() == ["0 1 1 6 -1 -1 0 -", "0 0 1 6 1 1 4 -", "0 0 2 2 1 1 2 -"]
-  })
-}
-
-test "identical snapshots never show a merger, however their clumps overlap" (
-  members: List<(model.ClumpNumber, model.Particle)>,
-  min_shared: Few,
-) {
-  with_tool(() => {
-    sky = Sky { members, seconds: 0 }
-    lists("s", sky.listing())
-    result = build("--min-shared {min_shared} s s s")
-    if members.is_empty() {
-      expect result.exit_code == 1 and saved() == "old trees"
-      return
-    }
-
-    expect result.exit_code == 0
-    expect rows().size == 3 * sky.clumps().size
-    for row in rows() {
-      columns = row.words().list()
-      expect columns[5] == columns[2] or columns[5] == "-1"
-    }
-  })
 }
 
 // Clump 2 is stripped, falls into clump 1 and comes out again.
@@ -342,133 +261,12 @@ test "if the encounters can't be printed, the trees stay and the run fails" {
   })
 }
 
-test "a list that's cut in the middle of a line is bridged" {
-  with_tool(() => {
-    whole = "1: 1 2 3\n2: 41 42 43\n"
-    result = build_from([whole, "1: 1 2 3\n2: 41 4", whole])
-    expect result.exit_code == 3 and result.stdout == "" and result.stderr.contains("cut short")
-    expect rows() == [
-      "0 2 1 3 -1 -1 0 -",
-      "0 0 1 3 2 1 3 unreadable",
-      "1 2 2 3 -1 -1 0 -",
-      "1 0 2 3 2 2 3 unreadable",
-    ]
-  })
-}
-
-test "a list that's cut in a comment is unreadable too" {
-  with_tool(() => {
-    remove_file("out/trees.txt")
-    result = build_from(["1: 1 2 3\n# finished in 4"])
-    expect result.exit_code == 1 and result.stdout == "" and result.stderr.contains("cut short")
-    expect read_file("out/trees.txt") is none
-  })
-}
-
-test "a list may have comments, blank space, CR LF, repeated particles and the largest numbers" {
-  with_tool(() => {
-    (largest, next) = ("18446744073709551615", "18446744073709551614")
-    result = build_from(
-      [
-        "# finder 2.0\r\n\r\n{largest}: {largest} {largest} {next}\r\n 0 :\t0 1 2 \r\n",
-        "{next}: 0 1 2 {largest}\n# done\n",
-      ],
-      "--on-disk 1 --comparisons 1 --encounters",
-    )
-    expect result.exit_code == 0
-    expect result.stdout == table_of(["merger 0 {largest} 2 1 {next} 3 1"])
-  })
-}
-
-test "a list that repeats a clump is bridged, and uses up none of the look-ahead" {
-  with_tool(() => {
-    lists("a", "1: 1 2 3\n2: 11 12\n3: 21 22\n")
-    lists("twice", "1: 1 2 3\n1: 11 12\n")
-    Exec.register("fof", Script { code: 1 }, ["missing"])
-    lists("d", "1: 1 2 3 11 12\n")
-    lists("e", "1: 1 2 3 11 12 21 22\n")
-    result = build("--look-ahead 1 --encounters a twice missing d e")
-    expect result.exit_code == 3 and result.stderr.contains("already listed")
-    expect result.stdout == table_of(["merger 0 2 2 3 1 3 2"])
-  })
-}
-
-test "an empty list is a readable snapshot with no clumps" {
-  with_tool(() => {
-    result = build_from(["", "1: 1 2 3\n2: 41 42 43\n"])
-    expect result.exit_code == 0 and result.stdout == ""
-    expect rows() == ["0 1 1 3 -1 -1 0 -", "1 1 2 3 -1 -1 0 -"]
-  })
-}
-
-test "wherever a list is cut, its clumps keep their true sizes, or it's said to be cut short" {
-  whole = "# v2\r\n\n 12: 41 42\r\n3: 5 \n# end\n"
-  printed = whole[..each(0..=whole.size)]
-  with_tool(() => {
-    result = build_from(["3: 9\n", printed])
-    if printed.is_empty() or printed.ends_with("\n") {
-      expect result.exit_code == 0 and rows().size == 1 + printed.count(":")
-      expect rows().all(row => row.ends_with(" 12 2 -1 -1 0 -") or row.ends_with(" 3 1 -1 -1 0 -"))
-    } else {
-      expect result.exit_code == 3 and rows() == ["0 0 3 1 -1 -1 0 -"]
-      expect saved().contains("(s1): unreadable: ") and saved().contains("cut short")
-    }
-  })
-}
-
-test "a list that's cut short, late or malformed isn't used" {
-  (script, reason) = each(
-    (Script { steps: [:stdout("5: 1\n")], code: 1 }, "the finder exited with 1"),
-    (Script { steps: [:stdout("5: 1")], code: 1 }, "the finder exited with 1"),
-    (
-      Script { steps: [:stdout("5: 1\n6:")] },
-      "line 2 of the finder's output: the list is cut short, with no line feed at its end",
-    ),
-    (Script { steps: [:stdout("5: 1\n"), :sleep(1h)] }, "the finder took over 10s"),
-    (
-      Script { steps: [:stdout("5: 1\n6:\n")] },
-      "line 2 of the finder's output: the clump has no particles",
-    ),
-  )
-  with_tool(() => {
-    lists("a", "1: 1\n")
-    Exec.register("fof", script, ["b"])
-    lists("c", "2: 1\n")
-    result = build("--timeout 10s a b c")
-    expect result.exit_code == 3 and result.stderr.contains("b: unreadable: {reason}\n")
-    expect rows() == ["0 2 2 1 -1 -1 0 -", "0 0 1 1 2 2 1 unreadable"]
-  })
-}
-
-test "a finder or fetcher that leaves a process running makes its snapshot unreadable" {
-  (option, role) = each(("", "finder"), ("--fetch get", "fetcher"))
-  with_tool(() => {
-    Exec.register("get", Script {})
-    Exec.register("fof", readable())
-    Exec.killed_leftovers.answer_next(true)
-    expect build("{option} --on-disk 1 a b").exit_code == 3
-    expect saved().contains("(a): unreadable: the {role} left a process running\n")
-    expect rows() == ["0 1 1 1 -1 -1 0 -"]
-  })
-}
-
 test "the defaults are the ones that README.md gives" {
   (option, value) =
     each(("--on-disk", 3), ("--comparisons", 2), ("--look-ahead", 3), ("--min-shared", 1))
   with_tool(() => {
     help = run_command("--help").stdout.lines()
     expect help.any(line => line.contains(option) and line.ends_with("({value} by default)"))
-  })
-}
-
-test "by default, a clump may vanish from two readable snapshots but not from three" {
-  with_tool(() => {
-    lists("seen", "1: 1\n")
-    lists("empty", "")
-    expect build("seen empty empty seen").exit_code == 0
-    expect rows() == ["0 3 1 1 -1 -1 0 -", "0 0 1 1 3 1 1 vanished"]
-    expect build("seen empty empty empty seen").exit_code == 0
-    expect rows() == ["0 4 1 1 -1 -1 0 -", "1 0 1 1 -1 -1 0 -"]
   })
 }
 
@@ -899,41 +697,6 @@ test "a run that's stopped leaves the old trees, and blames no snapshot" {
     expect saved() == "old trees" and Exec.signals.has(:term)
     expect process.stderr() == "a: 1 clump\na: 1 clump\ngalaxy-trees: stopped\n"
   })
-}
-
-fn expect_model_trees(universe: Universe, on_disk: Few, comparisons: Few, is_listed: Bool) {
-  with_tool(() => {
-    var arguments = "--on-disk {on_disk} --comparisons {comparisons}"
-    arguments.add(" --look-ahead {universe.look_ahead} --min-shared {universe.min_shared}")
-    if universe.flybys { arguments.add(" --flybys") }
-    if is_listed { arguments.add(" --encounters") }
-    for number, sky in universe.skies {
-      Exec.register("fof", script_for(sky), ["s{number}"])
-      arguments.add(" s{number}")
-    }
-
-    result = build(arguments)
-    expect result.exit_code == universe.exit_code()
-    expect result.stdout == if is_listed { printed_for(universe) } else { "" }
-    expect rows() == universe.rows()
-  })
-}
-
-test "the trees and encounters match a plain model, whichever snapshot finishes first" (
-  seed: u64,
-  look_ahead: Few,
-  min_shared: Few,
-  on_disk: Few,
-  comparisons: Few,
-  flybys: Bool,
-  is_listed: Bool,
-) {
-  expect_model_trees(
-    Universe { skies: model.random_skies(seed), look_ahead, min_shared, flybys },
-    on_disk,
-    comparisons,
-    is_listed,
-  )
 }
 
 test "whatever fails, trees.txt is the old file or a whole new one" {
