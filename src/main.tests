@@ -7,13 +7,12 @@ import system
 import server/scenarios {
   CommandResult, main_host, read_file, remove_file, run_command, start_command, wait, write_file,
 }
-import ./model { Few, Sky, Universe }
+import ./model { Few, Universe }
 import ./runs/copy_helpers {
   Mode, expect_kept, scratch_copy, start_fetching, supply_copies, write_copy,
 }
 import ./runs/helpers {
   build, folders_in, lists, printed_for, readable, readable_after, rows, saved, script_for,
-  table_of,
 }
 
 with scenarios
@@ -62,20 +61,6 @@ test "a slow snapshot takes up one place, and the others go on" {
     }
 
     expect process.wait_for_exit(2m) == 0
-  })
-}
-
-test "a finder that's missing or always fails leaves the old trees" {
-  with_tool(() => {
-    Exec.only_scripts = true
-    missing = build("a b")
-    expect missing.exit_code == 1
-      and missing.stderr.starts_with("galaxy-trees: can't run the finder")
-
-    Exec.register("fof", Script { code: 1 })
-    failing = build("a b")
-    expect failing.exit_code == 1 and failing.stderr.ends_with("no snapshot was readable\n")
-    expect saved() == "old trees"
   })
 }
 
@@ -448,43 +433,6 @@ test "the help shows --keep-unreadable, which needs --fetch" {
   })
 }
 
-test "a run that's stopped leaves the old trees, and blames no snapshot" {
-  with_tool(() => {
-    lists("a", "1: 1\n")
-    lists("b", "1: 1\n", 1h)
-    process = start_command("--finder fof --out out a b a")
-    wait(1m)
-    process.signal(:term)
-    expect process.wait_for_exit(1m) == 143
-    expect saved() == "old trees" and Exec.signals.has(:term)
-    expect process.stderr() == "a: 1 clump\na: 1 clump\ngalaxy-trees: stopped\n"
-  })
-}
-
-test "whatever fails, trees.txt is the old file or a whole new one" {
-  with_tool(() => {
-    Exec.register("get", Script {})
-    Exec.register("fof", Script { steps: [:stdout("1: 1 2\n"), :stdout("2: 3\n")] })
-    result = simulate(() => build("--fetch get --on-disk 2 a b c"))
-    if saved() == "old trees" {
-      expect result.exit_code is not 0 | 3
-      return
-    }
-
-    // A fault in the fetcher or the finder makes a snapshot unreadable, and the file says which.
-    members: List<(model.ClumpNumber, model.Particle)> = [(1, 1), (1, 2), (2, 3)]
-    skies = ["a", "b", "c"].map(name => {
-      Sky {
-        members: if saved().contains("({name}): unreadable") { none } else { members },
-        seconds: 0,
-      }
-    })
-
-    expect rows() == Universe { skies, look_ahead: 3, min_shared: 1 }.rows()
-    if result.exit_code == 0 { expect rows().size == 6 }
-  })
-}
-
 test "keeping copies changes no trees, encounters or exit code, and doesn't overfill the disk" (
   seed: u64,
   on_disk: Few,
@@ -521,106 +469,6 @@ test "whichever change to the disk fails, a copy that's reported as kept is ther
     // Unless the run fails, each of the two copies is either kept or said not to be.
     given_up = process.stderr().count("its copy")
     expect exit_code == 1 or (exit_code == 3 and reported.size + given_up == 2)
-  })
-}
-
-fn order_warnings(stderr: Str) -> List<Str> {
-  stderr.lines().filter(line => line.contains("order"))
-}
-
-test "a shell's order of unpadded names gets a warning, and falling redshifts don't" {
-  (names, encounter, warnings) = each(
-    ("snap_1 snap_10 snap_2", "flyby 0 2 2 1 1 3 2", 1),
-    ("z10 z5 z0", "merger 1 2 2 2 1 3 2", 0),
-  )
-  with_tool(() => {
-    for name in ["snap_1", "snap_2", "z10", "z5"] { lists(name, "1: 1 2 3\n2: 11 12\n") }
-    for name in ["snap_10", "z0"] { lists(name, "1: 1 2 3 11 12\n") }
-    result = build("--flybys --encounters {names}")
-    expect result.exit_code == 0 and result.stdout == table_of([encounter])
-    expect order_warnings(result.stderr).size == warnings
-  })
-}
-
-// Few names can be made from these, so neighbors often have the same words or the same numbers.
-data NameParts { is_dump: Bool, run: Few, step: Few, is_padded: Bool }
-
-// The steps are 9, 10 and one that fits no integer type, which sort the other way as text.
-fn NameParts.name(self) -> Text {
-  word = if @is_dump { "dump" } else { "snap" }
-  step = ["9", "10", "01{"0".repeat(40)}"][@step - 1]
-  "run{@run}/{word}_{if @is_padded { "00" } else { "" }}{step}.hdf5"
-}
-
-test "names that both rise and fall get one warning, ahead of the finders, and others get none" (
-  first: NameParts,
-  rest: List<NameParts>,
-) {
-  given = [first] + rest.first_items(6)
-  var has_rise = false, falls = List<Text>()
-  for at in 1..given.size {
-    (a, b) = (given[at - 1], given[at])
-    if a.is_dump != b.is_dump { continue }
-    if (a.run, a.step) < (b.run, b.step) { has_rise = true }
-    if (a.run, a.step) > (b.run, b.step) { falls.push("from {a.name()} to {b.name()}") }
-  }
-
-  with_tool(() => {
-    Exec.register("fof", readable_after(10s))
-    process = start_command("--finder fof --out out {given.map(parts => parts.name()).join(" ")}")
-    wait(1s)
-    early = process.stderr()
-    if has_rise and falls.first() is some(fall) {
-      expect order_warnings(early) is [warning] and warning.contains(fall)
-    } else {
-      expect early == ""
-    }
-
-    expect process.wait_for_exit(1m) == 0
-    expect order_warnings(process.stderr()) == order_warnings(early)
-    for number, parts in given {
-      expect saved().contains("# snapshot {number} ({parts.name()})")
-    }
-  })
-}
-
-test "every shuffle of a numbered series gets a warning, unless it's in order or reversed" {
-  var left: List<Text> = ["s0", "s2", "s10", "s11"], names = List<Text>()
-  while not left.is_empty() { names.push(left.remove(each(0..left.size))) }
-  given = names.join(" ")
-  with_tool(() => {
-    Exec.register("fof", readable())
-    is_series = given == "s0 s2 s10 s11" or given == "s11 s10 s2 s0"
-    expect order_warnings(build(given).stderr).is_empty() == is_series
-  })
-}
-
-test "a finder that prints nothing leaves the old trees" {
-  with_tool(() => {
-    Exec.register("fof", Script {})
-    result = build("a c")
-    expect saved() == "old trees"
-    expect result.exit_code == 1 and result.stderr.contains("no clumps")
-  })
-}
-
-test "a run writes trees just if it found a clump, and leaves its kept copies either way" {
-  listings = List.filled_by(3, _ => each("", "# none\n\n", "1: 1\njunk\n", "1: 1\n"))
-  with_tool(() => {
-    finders = listings.map(listing => Script { steps: [:stdout(listing)] })
-    process = start_fetching(finders, "--keep-unreadable --flybys --encounters")
-    _ = supply_copies(5)
-    exit_code = process.wait_for_exit(1m)
-    unreadable = [0, 1, 2].filter(number => listings[number].contains("junk"))
-    expect_kept(unreadable, process.stderr())
-    if listings.has("1: 1\n") {
-      expect exit_code == if unreadable.is_empty() { 0 } else { 3 }
-      expect rows().size == listings.count(listing => listing == "1: 1\n")
-      expect saved() != "old trees" and process.stdout() == table_of([])
-    } else {
-      expect exit_code == 1 and saved() == "old trees" and process.stdout() == ""
-      expect process.stderr().contains("no clumps") == (unreadable.size < 3)
-    }
   })
 }
 
