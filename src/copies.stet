@@ -1,6 +1,15 @@
-// Removes or moves fetched copies, whatever modes the fetcher gave them.
+// Names, removes or moves fetched copies, whatever modes the fetcher gave them.
 import file_details
 import io
+
+// A copy keeps its snapshot's name, from which a finder may take the format or the number.
+pub fn name_for(snapshot: Str) -> Str {
+  snapshot.split('/').filter(part => part is not "" | "." | "..").last() else "snapshot"
+}
+
+expect name_for("tape:run/snap_7.hdf5") == "snap_7.hdf5"
+expect name_for("../snapdir_7/") == "snapdir_7"
+expect name_for("..") == "snapshot"
 
 pub fn remove(folder: Path) {
   claim if succeeds { io.remove_tree(path: folder) returned _ }

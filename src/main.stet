@@ -8,13 +8,15 @@ import sockets
 import tasks
 import ./copies
 import ./encounters
-import ./finder { Finder }
 import ./forest { Forest, Moves }
+import ./kept_copies { KeptCopies }
 import ./matching { MinShared }
 import ./messages
 import ./order
 import ./output { Output }
 import ./pipeline { Pipeline }
+import ./programs { Fetcher, Finder }
+import ./reader { Reader }
 import ./refusals { SnapshotName }
 import ./report
 import ./schedule { Limit, Limits }
@@ -50,15 +52,15 @@ type Timeout = Duration where it > 0s, "has to be above 0"
 fn Options.snapshot_names(self) -> List<Text> { @snapshots.map(snapshot => copy snapshot.text()) }
 
 fn Options.pipeline(self, output: Output) -> Pipeline {
+  timeout = @timeout else forever
   Pipeline {
     snapshots: @snapshot_names(),
-    finder: Finder {
-      program: @finder,
-      fetcher: @fetch,
-      scratch: output.scratch_folder,
-      kept: output.kept_folder,
+    reader: Reader {
+      fetcher: if @fetch is some(program) { Fetcher { program, timeout } } else { none },
+      finder: Finder { program: @finder, timeout },
+      scratch_folder: output.scratch_folder,
+      kept_copies: KeptCopies { folder: output.kept_folder },
       keeps_unreadable: @keep_unreadable,
-      timeout: @timeout else forever,
     },
     limits: Limits { finders: @on_disk, comparisons: @comparisons, look_ahead: @look_ahead },
     min_shared: @min_shared,
@@ -95,9 +97,12 @@ fn build_trees(options: Options) -> u8 {
     pipeline.snapshots == options.snapshot_names()
       and pipeline.limits.finders == options.on_disk
       and pipeline.limits.comparisons == options.comparisons
-      and (pipeline.finder.fetcher is none) == (options.fetch is none)
-      and pipeline.finder.keeps_unreadable == options.keep_unreadable
-      and pipeline.finder.timeout == (options.timeout else forever)
+      and (pipeline.reader.fetcher is none) == (options.fetch is none)
+      and pipeline.reader.keeps_unreadable == options.keep_unreadable
+      and pipeline.reader.finder.timeout == (options.timeout else forever)
+      and if pipeline.reader.fetcher is some(fetcher) {
+        fetcher.timeout == (options.timeout else forever)
+      }
   }
 
   // The output is only ever replaced whole, and a snapshot is only looked up.

@@ -4,15 +4,16 @@ import cores
 import error
 import queue
 import tasks
-import ./finder { Finder, Unreadable }
+import ./kept_copies { KeptCopies }
 import ./matching { MinShared }
 import ./messages
 import ./progress { Job, Outcome, Progress }
+import ./reader { Reader }
 import ./schedule { Limits, Turn }
 
 pub data Pipeline {
   snapshots: List<Text>,
-  finder: Finder,
+  reader: Reader,
   limits: Limits,
   min_shared: MinShared,
   follows_flybys: Bool,
@@ -45,7 +46,9 @@ pub fn Pipeline.run(self) -> Progress {
             // allow(slow-guard): checking an answer takes one pass over its snapshot's clumps.
             progress.record(outcome)
             if is_snapshot and progress.schedule.has_every_snapshot() {
-              for kept in progress.schedule.kept { @finder.report_kept(kept, @snapshots[kept]) }
+              for kept in progress.schedule.kept {
+                @reader.kept_copies.report(kept, @snapshots[kept])
+              }
             }
           }
 
@@ -74,9 +77,9 @@ pub spec fn Pipeline.is_followed_by(self, progress: Progress) -> Bool {
 
 fn Pipeline.perform(self, job: Job) -> Outcome {
   // A kept copy is only removed if the schedule gave its place away, and is gone before the fetch.
-  claim before Finder.remove_kept(_, kept) { job is :find(turn) and turn.displaced == kept }
-  claim before Finder.list_clumps(_, _, _) {
-    if job is :find(Turn { displaced: some(kept), .. }) { Finder.remove_kept(_, kept) returned _ }
+  claim before KeptCopies.remove(_, kept) { job is :find(turn) and turn.displaced == kept }
+  claim before Reader.read(_, _, _) {
+    if job is :find(Turn { displaced: some(kept), .. }) { KeptCopies.remove(_, kept) returned _ }
   }
 
   match job {
@@ -90,28 +93,31 @@ fn Pipeline.perform(self, job: Job) -> Outcome {
 }
 
 fn Pipeline.make_room(self, kept: Int) {
-  @finder.remove_kept(kept)
+  @reader.kept_copies.remove(kept)
   messages.say("{@snapshots[kept]}: removed its copy, to stay within --on-disk {@limits.finders}")
 }
 
 fn Pipeline.find(self, snapshot: Int) -> Outcome {
   // A snapshot's outcome is what the finder gave for its own name.
-  claim before Finder.list_clumps(_, _, name) { name == @snapshots[snapshot] }
+  claim before Reader.read(_, _, name) { name == @snapshots[snapshot] }
   claim if succeeds {
     match result {
-      :found(number, list) => number == snapshot and Finder.list_clumps returned list
-      :unreadable(number, _, is_kept) => number == snapshot
-        and any Finder.list_clumps(_, _, _) failed Unreadable(why) { why.is_kept == is_kept }
+      :found(number, list) => number == snapshot and Reader.read returned :readable(list)
+      :unreadable(number, reason, is_kept) =>
+        number == snapshot and Reader.read returned :unreadable(reason, is_kept)
       :compared(_) => false
     }
   }
 
   name = @snapshots[snapshot]
-  list = @finder.list_clumps(snapshot, name) catch Unreadable(e) {
-    messages.say("{name}: unreadable: {e.reason}")
-    return :unreadable(snapshot, e.reason, e.is_kept)
+  match @reader.read(snapshot, name) {
+    :readable(list) => {
+      messages.say("{name}: {list.clumps.size.with_noun("clump", "clumps")}")
+      :found(snapshot, list)
+    }
+    :unreadable(reason, is_kept) => {
+      messages.say("{name}: unreadable: {reason}")
+      :unreadable(snapshot, reason, is_kept)
+    }
   }
-
-  messages.say("{name}: {list.clumps.size.with_noun("clump", "clumps")}")
-  :found(snapshot, list)
 }
