@@ -175,13 +175,13 @@ pub fn Progress.record(edit self, outcome: Outcome) {
   match outcome {
     :found(snapshot, list) => {
       @trees.add_clumps(snapshot, list.clumps)
-      @schedule.finish_finder(snapshot, list)
+      @schedule.finish_finder(snapshot, :readable(list))
       @listings = proof_only(@listings.with_item_at(snapshot, :readable(list)))
       proof listing_keeps_right(old self, snapshot, @listings, @schedule.stages, @trees)
     }
     :unreadable(snapshot, reason, is_kept) => {
       @trees.add_unreadable(snapshot, reason)
-      @schedule.finish_finder(snapshot, none, is_kept)
+      @schedule.finish_finder(snapshot, :unreadable(is_kept))
       @listings = proof_only(@listings.with_item_at(snapshot, :unreadable))
       proof listing_keeps_right(old self, snapshot, @listings, @schedule.stages, @trees)
     }

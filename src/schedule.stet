@@ -27,6 +27,9 @@ pub data Comparison { source: Int, target: Int, earlier: Frozen<Catalog>, later:
 // A snapshot to give to the finder. It may take the place of a kept copy, which has to go first.
 pub data Turn { snapshot: Int, displaced: Int? }
 
+// How a snapshot's turn ended. A copy that's kept goes on taking up its place.
+pub type TurnEnd = readable(list: Frozen<Catalog>) | unreadable(is_kept: Bool)
+
 pub type Schedule {
   pub readonly limits: Limits,
   pub readonly stages: List<Stage>,
@@ -198,29 +201,33 @@ pub fn Schedule.start_finder(edit self) -> Turn? {
   Turn { snapshot, displaced: if is_blocked { @kept.pop() } else { none } }
 }
 
-// `list` is none if the snapshot was unreadable. A copy that's kept goes on taking up its place.
-pub fn Schedule.finish_finder(
-  edit self,
-  snapshot: Int,
-  take list: Frozen<Catalog>?,
-  is_kept: Bool = false,
-) {
+pub fn Schedule.finish_finder(edit self, snapshot: Int, end: TurnEnd) {
   require @stages.get(snapshot) is some(:finding)
   claim steps_left(@stages) < steps_left(old @stages)
   claim @limits == old @limits
-  claim has_settled(
-    (old @stages).with_item_at(
-      snapshot,
-      if list is none { :unreadable } else { :searching(snapshot + 1) },
-    ),
-    @stages,
-  )
-  claim has_only_dropped((old @lists).with_item_at(snapshot, list), @lists)
-  claim @kept == if is_kept { (old @kept + [snapshot]).sorted() } else { old @kept }
+  claim match end {
+    :readable(list) => has_settled(
+      (old @stages).with_item_at(snapshot, :searching(snapshot + 1)),
+      @stages,
+    ) and has_only_dropped((old @lists).with_item_at(snapshot, list), @lists)
+    :unreadable(_) => has_settled((old @stages).with_item_at(snapshot, :unreadable), @stages)
+      and has_only_dropped((old @lists).with_item_at(snapshot, none), @lists)
+  }
 
-  @stages[snapshot] = if list is none { :unreadable } else { :searching(snapshot + 1) }
-  @lists[snapshot] = list
-  if is_kept { @kept = (@kept + [snapshot]).sorted() }
+  claim @kept
+    == if end is :unreadable(true) { (old @kept + [snapshot]).sorted() } else { old @kept }
+
+  match end {
+    :readable(list) => {
+      @stages[snapshot] = :searching(snapshot + 1)
+      @lists[snapshot] = list
+    }
+    :unreadable(is_kept) => {
+      @stages[snapshot] = :unreadable
+      if is_kept { @kept = (@kept + [snapshot]).sorted() }
+    }
+  }
+
   settle(edit @stages, edit @lists, @limits.look_ahead)
 }
 

@@ -8,7 +8,7 @@ fn started(snapshots: Size, look_ahead: Limit) -> Schedule {
 
 fn Schedule.deliver(edit self, snapshots: [Int]) {
   for snapshot in snapshots {
-    @finish_finder(snapshot, Frozen.of(catalog.parse("{snapshot}: 1\n")))
+    @finish_finder(snapshot, :readable(Frozen.of(catalog.parse("{snapshot}: 1\n"))))
   }
 }
 
@@ -44,7 +44,7 @@ test "a search waits for a slow snapshot, and bridges it if it's unreadable" {
   expect schedule.compare_all(is_seeking: true) == "2>3"
   expect schedule.held() == [0, 2]
 
-  schedule.finish_finder(1, none)
+  schedule.finish_finder(1, :unreadable(is_kept: false))
   expect schedule.compare_all(is_seeking: true) == "0>2" and schedule.is_done()
 }
 
@@ -61,16 +61,16 @@ test "finders wait while comparisons are behind" {
 test "a kept copy takes up a place, and only gives it up when nothing else will" {
   var schedule = Schedule.new(4, Limits { finders: 2, comparisons: 1, look_ahead: 1 })
   while schedule.start_finder() is not none {}
-  schedule.finish_finder(1, none, is_kept: true)
+  schedule.finish_finder(1, :unreadable(is_kept: true))
   expect schedule.start_finder() is none
 
-  schedule.finish_finder(0, none, is_kept: true)
+  schedule.finish_finder(0, :unreadable(is_kept: true))
   expect schedule.start_finder() == Turn { snapshot: 2, displaced: 1 }
   expect schedule.start_finder() is none
 
   schedule.deliver([2])
   expect schedule.start_finder() == Turn { snapshot: 3, displaced: none }
-  schedule.finish_finder(3, none, is_kept: true)
+  schedule.finish_finder(3, :unreadable(is_kept: true))
   expect schedule.start_finder() is none and schedule.kept == [0, 3]
 }
 
@@ -117,7 +117,7 @@ test "jobs that finish in any order lead to the same comparisons" (
     } else if fates[snapshot].is_readable {
       schedule.deliver([snapshot])
     } else {
-      schedule.finish_finder(snapshot, none)
+      schedule.finish_finder(snapshot, :unreadable(is_kept: false))
     }
   }
 
@@ -145,7 +145,7 @@ test "copies never overfill the disk, and the same ones are kept whichever finde
       on_disk.retain(held => held != snapshot)
       schedule.deliver([snapshot])
     } else {
-      schedule.finish_finder(snapshot, none, is_kept: true)
+      schedule.finish_finder(snapshot, :unreadable(is_kept: true))
     }
 
     _ = schedule.compare_all(is_seeking: false)
