@@ -79,30 +79,32 @@ fn Catalog.new(sizes: Map<ClumpId, Int>, take members: List<Member>) -> Catalog 
     result.members.has(member) == is_innermost(member, old members, sizes)
   }
 
-  // The list can be large, so it's compacted in place.
+  // The list can be large, so it's compacted in place, into its first `filled` items.
   spec listed = members
-  var kept = 0
+  var filled = 0
   for at in 0..members.size {
-    invariant 0 <= kept <= at and members.size == listed.size
+    invariant 0 <= filled <= at and members.size == listed.size
     invariant every i in at..members.size { members[i] == listed[i] }
-    invariant at == 0 or (kept > 0 and members[kept - 1].particle == listed[at - 1].particle)
-    invariant every i in 1..kept { members[i - 1].particle < members[i].particle }
-    invariant every i in 0..kept { is_innermost(members[i], listed[..at], sizes) }
+    invariant at == 0 or (filled > 0 and members[filled - 1].particle == listed[at - 1].particle)
+    invariant every i in 1..filled { members[i - 1].particle < members[i].particle }
+    invariant every i in 0..filled { is_innermost(members[i], listed[..at], sizes) }
     invariant every j in 0..at {
-      any i in 0..kept { members[i].particle == listed[j].particle }
+      any i in 0..filled { members[i].particle == listed[j].particle }
     }
 
     member = members[at]
-    if kept == 0 or members[kept - 1].particle != member.particle {
-      members[kept] = member
-      kept += 1
+    if filled == 0 or members[filled - 1].particle != member.particle {
+      members[filled] = member
+      filled += 1
     } else {
-      owner = members[kept - 1].clump
-      if (sizes[member.clump], member.clump) < (sizes[owner], owner) { members[kept - 1] = member }
+      owner = members[filled - 1].clump
+      if (sizes[member.clump], member.clump) < (sizes[owner], owner) {
+        members[filled - 1] = member
+      }
     }
   }
 
-  members.truncate(kept)
+  members.truncate(filled)
   prove every member in members { sizes.has(member.clump) }
   clumps = sizes.map((id, particles) => Clump { id, particles })
   Catalog { clumps, members }

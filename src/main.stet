@@ -62,7 +62,7 @@ fn Options.pipeline(self, output: Output) -> Pipeline {
       kept_copies: KeptCopies { folder: output.kept_folder },
       keeps_unreadable: @keep_unreadable,
     },
-    limits: Limits { finders: @on_disk, comparisons: @comparisons, look_ahead: @look_ahead },
+    limits: Limits { on_disk: @on_disk, comparisons: @comparisons, look_ahead: @look_ahead },
     min_shared: @min_shared,
     follows_flybys: @flybys,
   }
@@ -95,7 +95,7 @@ fn build_trees(options: Options) -> u8 {
 
   claim before Pipeline.run(pipeline) {
     pipeline.snapshots == options.snapshot_names()
-      and pipeline.limits.finders == options.on_disk
+      and pipeline.limits.on_disk == options.on_disk
       and pipeline.limits.comparisons == options.comparisons
       and (pipeline.reader.fetcher is none) == (options.fetch is none)
       and pipeline.reader.keeps_unreadable == options.keep_unreadable

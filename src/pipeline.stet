@@ -28,7 +28,7 @@ pub fn Pipeline.run(self) -> Progress {
 
   // A snapshot has one job at a time. With a worker for each job that may run, no queue fills up.
   count = @snapshots.size
-  workers = min(@limits.finders, count) + min(@limits.comparisons, count)
+  workers = min(@limits.on_disk, count) + min(@limits.comparisons, count)
   var progress = Progress.new(count, @limits, @min_shared, @follows_flybys)
 
   queue.Queue<Job>.new(workers).with_handle(jobs => {
@@ -46,8 +46,8 @@ pub fn Pipeline.run(self) -> Progress {
             // allow(slow-guard): checking an answer takes one pass over its snapshot's clumps.
             progress.record(outcome)
             if is_snapshot and progress.schedule.has_every_snapshot() {
-              for kept in progress.schedule.kept {
-                @reader.kept_copies.report(kept, @snapshots[kept])
+              for snapshot in progress.schedule.kept_snapshots {
+                @reader.kept_copies.report(snapshot, @snapshots[snapshot])
               }
             }
           }
@@ -77,24 +77,28 @@ pub spec fn Pipeline.is_followed_by(self, progress: Progress) -> Bool {
 
 fn Pipeline.perform(self, job: Job) -> Outcome {
   // A kept copy is only removed if the schedule gave its place away, and is gone before the fetch.
-  claim before KeptCopies.remove(_, kept) { job is :find(turn) and turn.displaced == kept }
+  claim before KeptCopies.remove(_, removed) { job is :find(turn) and turn.displaced == removed }
   claim before Reader.read(_, _, _) {
-    if job is :find(Turn { displaced: some(kept), .. }) { KeptCopies.remove(_, kept) returned _ }
+    if job is :find(Turn { displaced: some(displaced), .. }) {
+      KeptCopies.remove(_, displaced) returned _
+    }
   }
 
   match job {
-    :find(Turn { snapshot, displaced }) => {
-      if displaced is some(kept) { @make_room(kept) }
-      @find(snapshot)
+    :find(turn) => {
+      if turn.displaced is some(displaced) { @make_room(displaced) }
+      @find(turn.snapshot)
     }
     :compare(question) =>
       :compared(cores.compute(() => question.answer()) else fail error.other("interrupted"))
   }
 }
 
-fn Pipeline.make_room(self, kept: Int) {
-  @reader.kept_copies.remove(kept)
-  messages.say("{@snapshots[kept]}: removed its copy, to stay within --on-disk {@limits.finders}")
+fn Pipeline.make_room(self, displaced: Int) {
+  @reader.kept_copies.remove(displaced)
+  messages.say(
+    "{@snapshots[displaced]}: removed its copy, to stay within --on-disk {@limits.on_disk}"
+  )
 }
 
 fn Pipeline.find(self, snapshot: Int) -> Outcome {

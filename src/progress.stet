@@ -170,7 +170,7 @@ pub fn Progress.record(edit self, outcome: Outcome) {
     :compared(_) => old @listings
   }
 
-  claim if outcome is :unreadable(snapshot, _, true) { @schedule.kept.has(snapshot) }
+  claim if outcome is :unreadable(snapshot, _, true) { @schedule.kept_snapshots.has(snapshot) }
 
   match outcome {
     :found(snapshot, list) => {

@@ -18,11 +18,11 @@ fn perform(job: Job, universe: Universe) -> Outcome {
 // Returns the rows of trees.txt, and of the list of encounters.
 fn run_in_any_order(
   universe: Universe,
-  finders: Few,
+  on_disk: Few,
   comparisons: Few,
 ) -> (List<Text>, List<Text>) {
   count = universe.skies.size
-  limits = Limits { finders, comparisons, look_ahead: universe.look_ahead }
+  limits = Limits { on_disk, comparisons, look_ahead: universe.look_ahead }
   var progress = Progress.new(count, limits, universe.min_shared, universe.flybys)
   var running = List<Job>()
   while not progress.schedule.is_done() {
@@ -46,12 +46,12 @@ test "jobs that finish in any order lead to the model's trees and encounters" (
   seed: u64,
   look_ahead: LookAhead,
   min_shared: Few,
-  finders: Few,
+  on_disk: Few,
   comparisons: Few,
 ) {
   skies = each(model.random_skies(seed), model.galaxy_skies(seed))
   universe = Universe { skies, look_ahead, min_shared, flybys: each(false, true) }
-  expect run_in_any_order(universe, finders, comparisons)
+  expect run_in_any_order(universe, on_disk, comparisons)
     == (universe.rows(), universe.encounters())
 }
 
@@ -103,7 +103,7 @@ test "flybys add no merger and break no main branch, and each merger is listed o
 }
 
 test "only the answer to a question that's open is accepted" {
-  var progress = Progress.new(2, Limits { finders: 1, comparisons: 1, look_ahead: 1 }, 1)
+  var progress = Progress.new(2, Limits { on_disk: 1, comparisons: 1, look_ahead: 1 }, 1)
   for listing in ["1: 1\n", "2: 1\n"] {
     some(:find(Turn { snapshot, .. })) = progress.next_job() else panic("a finder is next")
     progress.record(:found(snapshot, Frozen.of(catalog.parse(listing))))
@@ -127,7 +127,7 @@ test "only the answer to a question that's open is accepted" {
 
 // Runs one job at a time, and shows each comparison as "SOURCE>TARGET SOUGHT".
 fn questions(listings: [Str], min_shared: MinShared, follows_flybys: Bool) -> List<Text> {
-  limits = Limits { finders: 1, comparisons: 1, look_ahead: 2 }
+  limits = Limits { on_disk: 1, comparisons: 1, look_ahead: 2 }
   var progress = Progress.new(listings.size, limits, min_shared, follows_flybys)
   var asked = List<Text>()
   while progress.next_job() is some(job) {

@@ -13,7 +13,7 @@ pub data Route { stops: List<Stop>, end: Stop }
 type Step = enter(name: Text) | finish_link(Stop)
 
 pub fn follow(path: Str) -> Route {
-  // The next step is the last.
+  // The steps still to take are a stack, so a link's own steps go ahead of the rest of the path.
   var steps = steps_of(path), at = ""
   if not path.starts_with("/") {
     steps.append(steps_of(io.real_path("."))) catch _ { at = "." }
@@ -47,6 +47,7 @@ pub fn follow(path: Str) -> Route {
   Route { stops, end: at }
 }
 
+// Returns the steps in reverse, so that the first ends up on top of the stack.
 fn steps_of(path: Str) -> List<Step> { path.split('/').map(name => Step.enter(name)).reversed() }
 
 fn parent_of(stop: Stop) -> Stop {

@@ -8,7 +8,7 @@ import ./catalog { Catalog }
 pub type Limit = Int where it >= 1, "has to be at least 1"
 
 pub data Limits {
-  finders: Limit,      // how many snapshots may be with the finder or kept at once
+  on_disk: Limit,      // how many snapshots may be with the fetcher or the finder, or kept, at once
   comparisons: Limit,  // how many comparisons may run at once
   look_ahead: Limit,   // how many readable snapshots one search may try
 }
@@ -35,10 +35,10 @@ pub type Schedule {
   pub readonly stages: List<Stage>,
   pub readonly lists: List<Frozen<Catalog>?>,
   // The unreadable snapshots whose copies are still on disk, in rising order.
-  pub readonly kept: List<Int> = [],
+  pub readonly kept_snapshots: List<Int> = [],
 }
   claim @lists.size == @stages.size
-  claim @stages.count(stage => stage is :finding) + @kept.size <= @limits.finders
+  claim @stages.count(stage => stage is :finding) + @kept_snapshots.size <= @limits.on_disk
   claim @stages.count(stage => stage is :comparing(_)) <= @limits.comparisons
   claim searches_are_sound(@stages, @limits.look_ahead)
   claim no_search_is_exhausted(@stages)
@@ -172,8 +172,9 @@ pub fn Schedule.start_finder(edit self) -> Turn? {
   // A finder starts whenever there's room for it, unless it gives way to a comparison.
   claim (result is not none)
     == ((old @stages).has(:waiting)
-      and ((old @stages).count(stage => stage is :finding) + (old @kept).size < @limits.finders
-        or (old @kept).size == @limits.finders)
+      and ((old @stages).count(stage => stage is :finding) + (old @kept_snapshots).size
+          < @limits.on_disk
+        or (old @kept_snapshots).size == @limits.on_disk)
       and not has_ready_comparison(old @stages))
   claim match result {
     some(Turn { snapshot, .. }) => (old @stages).find(:waiting) == snapshot
@@ -183,22 +184,23 @@ pub fn Schedule.start_finder(edit self) -> Turn? {
 
   // A copy only gives way if kept copies have every place, and a snapshot needs one.
   claim if result is some(Turn { displaced: some(displaced), .. }) {
-    (old @kept).size == @limits.finders and old @kept == @kept + [displaced]
+    (old @kept_snapshots).size == @limits.on_disk
+      and old @kept_snapshots == @kept_snapshots + [displaced]
   } else {
-    @kept == old @kept
+    @kept_snapshots == old @kept_snapshots
   }
 
   claim result is none or steps_left(@stages) < steps_left(old @stages)
 
   // The run would never end if kept copies had every place, so the latest gives up its own.
-  is_blocked = @kept.size == @limits.finders
-  taken = @stages.count(stage => stage is :finding) + @kept.size
-  if taken >= @limits.finders and not is_blocked { return none }
+  is_blocked = @kept_snapshots.size == @limits.on_disk
+  taken = @stages.count(stage => stage is :finding) + @kept_snapshots.size
+  if taken >= @limits.on_disk and not is_blocked { return none }
   if ready_comparison(@stages) is not none { return none }
 
   snapshot = try @stages.find(:waiting)
   @stages[snapshot] = :finding
-  Turn { snapshot, displaced: if is_blocked { @kept.pop() } else { none } }
+  Turn { snapshot, displaced: if is_blocked { @kept_snapshots.pop() } else { none } }
 }
 
 pub fn Schedule.finish_finder(edit self, snapshot: Int, end: TurnEnd) {
@@ -214,8 +216,12 @@ pub fn Schedule.finish_finder(edit self, snapshot: Int, end: TurnEnd) {
       and has_only_dropped((old @lists).with_item_at(snapshot, none), @lists)
   }
 
-  claim @kept
-    == if end is :unreadable(true) { (old @kept + [snapshot]).sorted() } else { old @kept }
+  claim @kept_snapshots
+    == if end is :unreadable(true) {
+      (old @kept_snapshots + [snapshot]).sorted()
+    } else {
+      old @kept_snapshots
+    }
 
   match end {
     :readable(list) => {
@@ -224,7 +230,7 @@ pub fn Schedule.finish_finder(edit self, snapshot: Int, end: TurnEnd) {
     }
     :unreadable(is_kept) => {
       @stages[snapshot] = :unreadable
-      if is_kept { @kept = (@kept + [snapshot]).sorted() }
+      if is_kept { @kept_snapshots = (@kept_snapshots + [snapshot]).sorted() }
     }
   }
 
@@ -248,7 +254,7 @@ pub fn Schedule.start_comparison(edit self) -> Comparison? {
   }
 
   claim result is none or steps_left(@stages) < steps_left(old @stages)
-  claim @kept == old @kept
+  claim @kept_snapshots == old @kept_snapshots
 
   if @stages.count(stage => stage is :comparing(_)) >= @limits.comparisons { return none }
 
@@ -278,7 +284,7 @@ pub fn Schedule.finish_comparison(edit self, source: Int, is_seeking: Bool) {
 
   claim steps_left(@stages) < steps_left(old @stages)
   claim @limits == old @limits and has_only_dropped(old @lists, @lists)
-  claim @kept == old @kept
+  claim @kept_snapshots == old @kept_snapshots
   claim (old @stages)[source] is :comparing(last) and {
     goes_on = is_seeking and tries_before(old @stages, source, last + 1) < @limits.look_ahead
     has_settled(

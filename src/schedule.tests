@@ -1,7 +1,7 @@
 import sim
 
 fn started(snapshots: Size, look_ahead: Limit) -> Schedule {
-  var schedule = Schedule.new(snapshots, Limits { finders: 9, comparisons: 9, look_ahead })
+  var schedule = Schedule.new(snapshots, Limits { on_disk: 9, comparisons: 9, look_ahead })
   while schedule.start_finder() is not none {}
   schedule
 }
@@ -49,7 +49,7 @@ test "a search waits for a slow snapshot, and bridges it if it's unreadable" {
 }
 
 test "finders wait while comparisons are behind" {
-  var schedule = Schedule.new(9, Limits { finders: 1, comparisons: 1, look_ahead: 1 })
+  var schedule = Schedule.new(9, Limits { on_disk: 1, comparisons: 1, look_ahead: 1 })
   while schedule.start_finder() is some(Turn { snapshot, .. }) {
     schedule.deliver([snapshot])
     _ = schedule.start_comparison()
@@ -59,7 +59,7 @@ test "finders wait while comparisons are behind" {
 }
 
 test "a kept copy takes up a place, and only gives it up when nothing else will" {
-  var schedule = Schedule.new(4, Limits { finders: 2, comparisons: 1, look_ahead: 1 })
+  var schedule = Schedule.new(4, Limits { on_disk: 2, comparisons: 1, look_ahead: 1 })
   while schedule.start_finder() is not none {}
   schedule.finish_finder(1, :unreadable(is_kept: true))
   expect schedule.start_finder() is none
@@ -71,7 +71,7 @@ test "a kept copy takes up a place, and only gives it up when nothing else will"
   schedule.deliver([2])
   expect schedule.start_finder() == Turn { snapshot: 3, displaced: none }
   schedule.finish_finder(3, :unreadable(is_kept: true))
-  expect schedule.start_finder() is none and schedule.kept == [0, 3]
+  expect schedule.start_finder() is none and schedule.kept_snapshots == [0, 3]
 }
 
 type Few = Int where 1 <= it <= 4
@@ -94,11 +94,11 @@ fn expected_comparisons(fates: [Fate], look_ahead: Few) -> List<(Int, Int)> {
 
 test "jobs that finish in any order lead to the same comparisons" (
   fates: List<Fate>,
-  finders: Few,
+  on_disk: Few,
   comparisons: Few,
   look_ahead: Few,
 ) {
-  var schedule = Schedule.new(fates.size, Limits { finders, comparisons, look_ahead })
+  var schedule = Schedule.new(fates.size, Limits { on_disk, comparisons, look_ahead })
   var running = List<Int>(), made = List<(Int, Int)>()
   while not schedule.is_done() {
     while schedule.start_comparison() is some(Comparison { source, target, earlier, later }) {
@@ -108,7 +108,7 @@ test "jobs that finish in any order lead to the same comparisons" (
     }
 
     while schedule.start_finder() is some(turn) { running.push(turn.snapshot) }
-    expect 1 <= running.size <= finders + comparisons
+    expect 1 <= running.size <= on_disk + comparisons
 
     snapshot = running.remove(Sim.below(running.size))
     if schedule.stages[snapshot] is :comparing(_) {
@@ -127,22 +127,22 @@ test "jobs that finish in any order lead to the same comparisons" (
 
 test "copies never overfill the disk, and the same ones are kept whichever finder ends first" (
   are_readable: List<Bool>,
-  finders: Few,
+  on_disk: Few,
 ) {
   count = are_readable.size
-  var schedule = Schedule.new(count, Limits { finders, comparisons: 1, look_ahead: 1 })
-  var running = List<Int>(), on_disk = List<Int>()
+  var schedule = Schedule.new(count, Limits { on_disk, comparisons: 1, look_ahead: 1 })
+  var running = List<Int>(), copies = List<Int>()
   while not schedule.is_done() {
     while schedule.start_finder() is some(Turn { snapshot, displaced }) {
-      on_disk.retain(held => displaced != held)
-      on_disk.push(snapshot)
+      copies.retain(held => displaced != held)
+      copies.push(snapshot)
       running.push(snapshot)
-      expect on_disk.size <= finders
+      expect copies.size <= on_disk
     }
 
     snapshot = running.remove(Sim.below(running.size))
     if are_readable[snapshot] {
-      on_disk.retain(held => held != snapshot)
+      copies.retain(held => held != snapshot)
       schedule.deliver([snapshot])
     } else {
       schedule.finish_finder(snapshot, :unreadable(is_kept: true))
@@ -153,6 +153,6 @@ test "copies never overfill the disk, and the same ones are kept whichever finde
 
   // The last snapshot needs a place too, so the others can't have them all.
   unreadable = List.filled_by(count, i => i).filter(i => not are_readable[i])
-  expected = unreadable.filter(i => i == count - 1 or unreadable.first_items(finders - 1).has(i))
-  expect schedule.kept == expected and on_disk == expected
+  expected = unreadable.filter(i => i == count - 1 or unreadable.first_items(on_disk - 1).has(i))
+  expect schedule.kept_snapshots == expected and copies == expected
 }
