@@ -1,8 +1,9 @@
 // The rule for a clump's descendant, for claims to use. It's stated on the finder's lists alone, so
 // it knows nothing of jobs or of the order in which they finish.
 import ./catalog { Catalog, ClumpId }
-import ./forest { Forest, Link, Move, Moves, Node, Place, Snapshot }
+import ./forest { Forest, Link, Node, Place, Snapshot }
 import ./matching { has_no_match, is_best_match }
+import ./moved_links { Move, Moves }
 
 pub type Listing = pending | unreadable | readable(Frozen<Catalog>)
 
@@ -113,7 +114,7 @@ pub proof fn moves_do_no_harm(
   trees: Forest,
   place: Place,
 ) {
-  require are_right_moves(inputs, plain, moves), forest.is_moved(plain, moves, trees)
+  require are_right_moves(inputs, plain, moves), moved_links.is_moved(plain, moves, trees)
   claim plain.is_merger(place)
     or (not trees.is_merger(place) and trees.node_at(place) == plain.node_at(place))
 }

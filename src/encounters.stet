@@ -1,5 +1,6 @@
 // What merged into what or flew by it, and how large each of the two had ever been.
-import ./forest { Forest, Link, Move, Moves, Place, Progenitor }
+import ./forest { Forest, Link, Place, Progenitor }
+import ./moved_links { Move, Moves }
 
 pub type Kind = merger | flyby
 

@@ -1,8 +1,9 @@
 // Follows a clump that seems to merge, in case it comes out again.
 import ./catalog { ClumpId }
 import ./descent { Inputs, Listing, is_exit, is_missing_from }
-import ./forest { Forest, Link, Move, Moves, Place, Progenitor }
+import ./forest { Forest, Link, Place, Progenitor }
 import ./matching { Match, MinShared, has_no_match, is_best_match }
+import ./moved_links { Move, Moves }
 
 // For each pair of snapshots that was compared, the best match of each clump that was followed.
 pub type Sightings = Map<(Int, Int), Map<ClumpId, Match?>>

@@ -132,77 +132,13 @@ pub spec fn is_linked_as_matched(
   }
 }
 
-// A link that led to `host` now leads to `exit`. The snapshots in `passed_over` had a match too.
-pub data Move { host: Link, exit: Link, passed_over: List<Int> }
-pub type Moves = Map<Place, Move>
+// Gives a clump another descendant.
+pub fn Forest.relink(edit self, place: Place, link: Link) {
+  proved require @node_at(place) is not none
+  proved require place.snapshot < link.snapshot and has_node(@snapshots, link.snapshot, link.clump)
 
-pub fn Forest.move_links(edit self, moves: Moves) {
-  proved require every place, move in moves {
-    @node_at(place) is not none
-      and place.snapshot < move.exit.snapshot
-      and has_node(@snapshots, move.exit.snapshot, move.exit.clump)
-  }
-
-  claim is_moved(old self, moves, self)
-
-  for place, move in moves {
-    :readable(nodes) = edit @snapshots[place.snapshot] else panic("only a clump has a link")
-    nodes[place.index].descendant = move.exit
-  }
-}
-
-// The only change is that each moved link leads to its exit.
-pub spec fn is_moved(before: Forest, moves: Moves, after: Forest) -> Bool {
-  after.snapshots.size == before.snapshots.size
-    and (every at, was in before.snapshots {
-      if was is :readable(nodes) {
-        after.snapshots[at] is :readable(now) and now.size == nodes.size
-      } else {
-        after.snapshots[at] == was
-      }
-    })
-    and every place: Place {
-      if before.node_at(place) is some(was) {
-        after.node_at(place) is some(now)
-          and now.clump == was.clump
-          and now.descendant
-            == if moves.get(place) is some(move) { move.exit } else { was.descendant }
-      }
-    }
-}
-
-// Why a link skips snapshots.
-pub data Gap {
-  is_unreadable: Bool,
-  is_vanished: Bool,  // A readable one had no match for the clump.
-  is_hidden: Bool,    // One had a match, which was passed over.
-}
-
-pub fn Forest.gap(self, source: Int, target: Int, passed_over: [Int]) -> Gap {
-  require 0 <= source < target < @snapshots.size
-
-  // Every link that skips a snapshot is marked, with each reason that applies.
-  claim (result.is_unreadable or result.is_vanished or result.is_hidden) == (target > source + 1)
-  claim result.is_unreadable == any at in source + 1..target { @snapshots[at] is :unreadable(_) }
-  claim result.is_vanished == any at in source + 1..target {
-    @snapshots[at] is not :unreadable(_) and not passed_over.has(at)
-  }
-
-  claim result.is_hidden
-    == any at in source + 1..target { @snapshots[at] is not :unreadable(_) and passed_over.has(at) }
-
-  var gap = Gap { is_unreadable: false, is_vanished: false, is_hidden: false }
-  for at in source + 1..target {
-    if @snapshots[at] is :unreadable(_) {
-      gap.is_unreadable = true
-    } else if passed_over.has(at) {
-      gap.is_hidden = true
-    } else {
-      gap.is_vanished = true
-    }
-  }
-
-  gap
+  :readable(nodes) = edit @snapshots[place.snapshot] else panic("only a clump has a link")
+  nodes[place.index].descendant = link
 }
 
 pub spec fn Forest.node_at(self, place: Place) -> Node? {

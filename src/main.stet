@@ -8,10 +8,11 @@ import sockets
 import tasks
 import ./copies
 import ./encounters
-import ./forest { Forest, Moves }
+import ./forest { Forest }
 import ./kept_copies { KeptCopies }
 import ./matching { MinShared }
 import ./messages
+import ./moved_links { Moves }
 import ./order
 import ./output { Output }
 import ./pipeline { Pipeline }

@@ -7,8 +7,9 @@ import ./descent {
   Inputs, Listing, has_right_descendant, is_in_reach, is_missing_before, is_saved_as,
 }
 import ./flybys { Sightings }
-import ./forest { Forest, Moves, Node, Place, Snapshot }
+import ./forest { Forest, Node, Place, Snapshot }
 import ./matching { Match, MinShared, are_best_matches }
+import ./moved_links { Moves }
 import ./schedule { Comparison, Limits, Schedule, Stage, Turn, has_job_under_way, steps_left }
 
 pub data Question { comparison: Comparison, sought: Set<ClumpId>, min_shared: MinShared }
@@ -204,7 +205,8 @@ pub fn Progress.record(edit self, outcome: Outcome) {
 pub spec fn Progress.ends_in(self, trees: Forest, moves: Moves) -> Bool {
   descent.are_right_trees(@inputs(), @trees)
     and if @follows_flybys {
-      descent.are_right_moves(@inputs(), @trees, moves) and forest.is_moved(@trees, moves, trees)
+      descent.are_right_moves(@inputs(), @trees, moves)
+        and moved_links.is_moved(@trees, moves, trees)
     } else {
       moves.is_empty() and trees == @trees
     }
@@ -219,7 +221,7 @@ pub fn Progress.finish(take self) -> (Forest, Moves) {
   if not @follows_flybys { return (@trees, Map()) }
   moves = flybys.find_moves(@trees, @sightings, @schedule.limits.look_ahead, proof_only(@inputs()))
   var trees = @trees
-  trees.move_links(moves)
+  moved_links.move_links(edit trees, moves)
   (trees, moves)
 }
 

@@ -1,7 +1,9 @@
 // The formats of trees.txt and of the list of encounters.
 import printf
 import ./encounters { Encounter }
-import ./forest { Forest, Gap, Moves, Place }
+import ./forest { Forest, Place }
+import ./gaps { Gap }
+import ./moved_links { Moves }
 
 const columns = "tree snapshot clump particles descendant_snapshot descendant_clump shared gap"
 
@@ -31,7 +33,7 @@ fn row(trees: Forest, moves: Moves, tree: Int, place: Place) -> Text {
   link = node.descendant else return "{start} -1 -1 0 -\n"
   passed_over: [Int] = if moves.get(place) is some(move) { move.passed_over } else { [] }
   Gap { is_unreadable, is_vanished, is_hidden } =
-    trees.gap(place.snapshot, link.snapshot, passed_over)
+    gaps.between(trees, place.snapshot, link.snapshot, passed_over)
   "{start} {link.snapshot} {link.clump} {link.shared} {mark(is_unreadable, is_vanished, is_hidden)}\n"
 }
 
