@@ -1,5 +1,6 @@
 // What merged into what or flew by it, and how large each of the two had ever been.
-import ./forest { Forest, Link, Place, Progenitor }
+import ./ancestry { Ancestry }
+import ./forest { Forest, Link, Place }
 import ./moved_links { Move, Moves }
 
 pub type Kind = merger | flyby
@@ -22,8 +23,8 @@ pub fn list(trees: Forest, moves: Moves) -> List<Encounter> {
 
   claim every each in result { has_right_host(trees, moves, each) }
 
-  progenitors = trees.progenitors_by_snapshot()
-  peaks = peaks_by_snapshot(trees, progenitors)
+  ancestry = Ancestry(trees)
+  peaks = peaks_by_snapshot(ancestry)
   var found = List<Encounter>()
   for snapshot in 0..trees.snapshots.size {
     invariant are_listed_before(trees, moves, found, snapshot, 0)
@@ -33,12 +34,12 @@ pub fn list(trees: Forest, moves: Moves) -> List<Encounter> {
 
       place = Place { snapshot, index }
       link = node.descendant else continue
-      if trees.first_progenitor(link.snapshot, link.clump, progenitors) != place {
-        found.push(encounter(:merger, place, link, trees, progenitors, peaks))
+      if ancestry.first_progenitor(link.snapshot, link.clump) != place {
+        found.push(encounter(:merger, place, link, ancestry, peaks))
       }
 
       if moves.get(place) is some(move) and is_flyby(move) {
-        found.push(encounter(:flyby, place, move.host, trees, progenitors, peaks))
+        found.push(encounter(:flyby, place, move.host, ancestry, peaks))
       }
     }
   }
@@ -86,13 +87,10 @@ fn encounter(
   kind: Kind,
   place: Place,
   host: Link,
-  trees: Forest,
-  progenitors: [List<Progenitor>],
+  ancestry: Ancestry,
   peaks: [List<Int>],
 ) -> Encounter {
-  proved require trees.are_progenitors(progenitors)
-
-  first = trees.first_progenitor(host.snapshot, host.clump, progenitors)
+  first = ancestry.first_progenitor(host.snapshot, host.clump)
     else panic("a host keeps its first progenitor")
   Encounter {
     kind,
@@ -104,13 +102,11 @@ fn encounter(
 }
 
 // A clump's peak is the most particles that it or any clump on its main branch has.
-fn peaks_by_snapshot(trees: Forest, progenitors: [List<Progenitor>]) -> List<List<Int>> {
-  proved require trees.are_progenitors(progenitors)
-
+fn peaks_by_snapshot(ancestry: Ancestry) -> List<List<Int>> {
   var peaks = List<List<Int>>()
-  for snapshot in 0..trees.snapshots.size {
-    peaks.push(trees.nodes(snapshot).map(node => {
-      match trees.first_progenitor(snapshot, node.clump.id, progenitors) {
+  for snapshot in 0..ancestry.trees.snapshots.size {
+    peaks.push(ancestry.trees.nodes(snapshot).map(node => {
+      match ancestry.first_progenitor(snapshot, node.clump.id) {
         some(first) => max(node.clump.particles, peaks[first.snapshot][first.index])
         none => node.clump.particles
       }

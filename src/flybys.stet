@@ -1,7 +1,8 @@
 // Follows a clump that seems to merge, in case it comes out again.
+import ./ancestry { Ancestry }
 import ./catalog { ClumpId }
 import ./descent { Inputs, Listing, is_exit, is_missing_from }
-import ./forest { Forest, Link, Place, Progenitor }
+import ./forest { Forest, Link, Place }
 import ./matching { Match, MinShared, has_no_match, is_best_match }
 import ./moved_links { Move, Moves }
 
@@ -57,14 +58,14 @@ pub fn find_moves(
   proved require are_from(inputs, plain, sightings, look_ahead)
   claim descent.are_right_moves(inputs, plain, result)
 
-  progenitors = plain.progenitors_by_snapshot()
+  ancestry = Ancestry(plain)
   var moves = Map<Place, Move>()
   for snapshot in 0..plain.snapshots.size {
     for index in 0..plain.nodes(snapshot).size {
       invariant are_moved_before(inputs, plain, moves, snapshot, index)
 
       place = Place { snapshot, index }
-      if find_move(plain, progenitors, sightings, look_ahead, place, inputs) is some(move) {
+      if find_move(ancestry, sightings, look_ahead, place, inputs) is some(move) {
         moves[place] = move
       }
     }
@@ -90,19 +91,19 @@ spec fn are_moved_before(
 }
 
 fn find_move(
-  plain: Forest,
-  progenitors: [List<Progenitor>],
+  ancestry: Ancestry,
   sightings: Sightings,
   look_ahead: Int,
   place: Place,
   inputs: ProofOnly<Inputs>,
 ) -> Move? {
-  proved require plain.are_progenitors(progenitors), are_from(inputs, plain, sightings, look_ahead)
-  claim descent.is_right_move(inputs, plain, place, result)
+  proved require are_from(inputs, ancestry.trees, sightings, look_ahead)
+  claim descent.is_right_move(inputs, ancestry.trees, place, result)
 
+  plain = ancestry.trees
   node = plain.nodes(place.snapshot)[place.index]
   host = try node.descendant
-  if plain.first_progenitor(host.snapshot, host.clump, progenitors) == place { return none }
+  if ancestry.first_progenitor(host.snapshot, host.clump) == place { return none }
 
   var passed_over: List<Int> = [host.snapshot]
   var tries =
@@ -127,7 +128,7 @@ fn find_move(
     sighting = sightings.get((place.snapshot, target))?.get(node.clump.id)
       else panic("every merger is followed to the end of its look-ahead")
     best = sighting else continue
-    if plain.first_progenitor(target, best.clump, progenitors) is none {
+    if ancestry.first_progenitor(target, best.clump) is none {
       exit = Link { snapshot: target, clump: best.clump, shared: best.shared }
       return Move { host, exit, passed_over }
     }

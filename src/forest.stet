@@ -1,6 +1,7 @@
 // Every clump with the link to its descendant, and the trees that those links form.
 part proofs/forest
 
+import ./ancestry { Ancestry }
 import ./catalog { Clump, ClumpId }
 import ./matching { Match }
 
@@ -10,6 +11,11 @@ pub type Snapshot = pending | unreadable(reason: Text) | readable(nodes: List<No
 
 // Where a node is kept.
 pub data Place { snapshot: Int, index: Int }
+
+// A loop that begins at the latest snapshot gets to `place` before the given snapshot and index.
+pub spec fn is_passed(place: Place, snapshot: Int, index: Int) -> Bool {
+  place.snapshot > snapshot or (place.snapshot == snapshot and place.index < index)
+}
 
 pub type Forest { pub readonly snapshots: List<Snapshot> }
   // A clump's number names just one clump of its snapshot.
@@ -217,7 +223,7 @@ pub fn Forest.places_by_tree(self) -> List<List<Place>> {
       and every place: Place { tree.has(place) == (@root_of(place) == root) }
   }
 
-  progenitors = @progenitors_by_snapshot()
+  ancestry = Ancestry(self)
   roots = @roots()
   var trees = List<List<Place>>()
   for done, root in roots {
@@ -226,15 +232,15 @@ pub fn Forest.places_by_tree(self) -> List<List<Place>> {
         == if @root_of(place) is some(last) { roots[..done].count_of(last) } else { 0 }
     }
 
-    trees.push(@tree_of(root, progenitors))
+    trees.push(@tree_of(root, ancestry))
   }
 
   trees
 }
 
 // A tree is walked depth first, so it begins with its main branch.
-fn Forest.tree_of(self, root: Place, progenitors: [List<Progenitor>]) -> List<Place> {
-  proved require @is_root(root), @are_progenitors(progenitors)
+fn Forest.tree_of(self, root: Place, ancestry: Ancestry) -> List<Place> {
+  proved require @is_root(root), identical(ancestry.trees, self)
   claim result.first() == root
   claim every place: Place { result.count_of(place) == Int(@root_of(place) == root) }
 
@@ -247,7 +253,12 @@ fn Forest.tree_of(self, root: Place, progenitors: [List<Progenitor>]) -> List<Pl
 
     prove @node_at(place) is not none
     tree.push(place)
-    arrivals = @progenitors_of(place, progenitors)
+    clump = @nodes(place.snapshot)[place.index].clump.id
+    arrivals = ancestry.progenitors_of(place.snapshot, clump)
+    prove every other: Place {
+      @leads_to(other, place.snapshot, clump) == (@descendant_of(other) == place)
+    }
+
     spec rest = stack
     for at, arrival in reverse arrivals {
       invariant every other: Place {
@@ -281,86 +292,4 @@ fn Forest.roots(self) -> List<Place> {
   }
 
   roots
-}
-
-pub data Progenitor { descendant: ClumpId, shared: Int, place: Place }
-
-// Lists the links into each snapshot, by descendant and then with the most shared particles first.
-// Ties go to the later progenitor, and then to the lower clump number.
-pub fn Forest.progenitors_by_snapshot(self) -> List<List<Progenitor>> {
-  claim @are_progenitors(result)
-
-  var progenitors = List.filled(@snapshots.size, List<Progenitor>())
-  for snapshot in reverse 0..@snapshots.size {
-    invariant progenitors.size == @snapshots.size
-    invariant every target, arrivals in progenitors {
-      @are_links_into(target, arrivals, snapshot - 1, 0) and are_by_place(arrivals)
-    }
-
-    for index, node in @nodes(snapshot) {
-      invariant progenitors.size == @snapshots.size
-      invariant every target, arrivals in progenitors {
-        @are_links_into(target, arrivals, snapshot, index) and are_by_place(arrivals)
-      }
-
-      link = node.descendant else continue
-      place = Place { snapshot, index }
-      progenitors[link.snapshot].push(Progenitor {
-        descendant: link.clump,
-        shared: link.shared,
-        place,
-      })
-    }
-  }
-
-  for done, edit arrivals in progenitors {
-    invariant every target, each in progenitors { @are_links_into(target, each, -1, 0) }
-    invariant every target in 0..done { are_by_rank(progenitors[target]) }
-    invariant every target in done..progenitors.size { are_by_place(progenitors[target]) }
-
-    arrivals.sort_by(each => (each.descendant, -each.shared))
-  }
-
-  progenitors
-}
-
-fn Forest.progenitors_of(self, place: Place, progenitors: [List<Progenitor>]) -> [Progenitor] {
-  proved require @node_at(place) is not none, @are_progenitors(progenitors)
-  claim every other: Place {
-    result.count(arrival => arrival.place == other) == Int(@descendant_of(other) == place)
-  }
-
-  id = @nodes(place.snapshot)[place.index].clump.id
-  arrivals = progenitors[place.snapshot]
-  start = arrivals.partition_point(arrival => arrival.descendant < id)
-  end = arrivals.partition_point(arrival => arrival.descendant <= id)
-
-  // The links are in order of descendant, so this run has all of the clump's and no others.
-  prove every at, arrival in arrivals { (start <= at < end) == (arrival.descendant == id) }
-  prove every other: Place {
-    arrivals[start..end].count(arrival => arrival.place == other)
-      == Int(@descendant_of(other) == place)
-  }
-
-  arrivals[start..end]
-}
-
-// Returns the progenitor that a clump's tree takes first. Each of its others is a merger.
-pub fn Forest.first_progenitor(
-  self,
-  snapshot: Int,
-  clump: ClumpId,
-  progenitors: [List<Progenitor>],
-) -> Place? {
-  require 0 <= snapshot < @snapshots.size
-  proved require @are_progenitors(progenitors)
-  claim (result is not none) == @has_progenitor(snapshot, clump)
-  claim if result is some(first) { @leads_to(first, snapshot, clump) }
-  claim every place: Place {
-    if @leads_to(place, snapshot, clump) { @is_merger(place) == (result != place) }
-  }
-
-  arrivals = progenitors[snapshot]
-  first = try arrivals.get(arrivals.partition_point(arrival => arrival.descendant < clump))
-  if first.descendant == clump { first.place } else { none }
 }
