@@ -1,7 +1,4 @@
-// Every clump with the link to its descendant, and the trees that those links form.
-part proofs/forest
-
-import ./ancestry { Ancestry }
+// Every clump with the link to its descendant.
 import ./catalog { Clump, ClumpId }
 import ./matching { Match }
 
@@ -178,118 +175,4 @@ pub spec fn Forest.outranks(self, a: Place, b: Place) -> Bool {
 // The clump has a descendant, and isn't its first progenitor.
 pub spec fn Forest.is_merger(self, place: Place) -> Bool {
   any rival: Place { @outranks(rival, place) }
-}
-
-spec fn Forest.is_root(self, place: Place) -> Bool {
-  @node_at(place) is some(node) and node.descendant is none
-}
-
-spec fn Forest.descendant_of(self, place: Place) -> Place? {
-  claim if result is some(later) {
-    place.snapshot < later.snapshot and @node_at(later) is not none
-  }
-
-  claim (result is not none) == (@node_at(place)?.descendant is not none)
-
-  link = try @node_at(place)?.descendant
-  some(:readable(nodes)) = @snapshots.get(link.snapshot) else return none
-  Place {
-    snapshot: link.snapshot,
-    index: try nodes.find_where(node => node.clump.id == link.clump),
-  }
-}
-
-// Where a clump's line of descendants ends. It's none if there's no clump at that place.
-spec fn Forest.root_of(self, place: Place) -> Place? {
-  claim (result is not none) == (@node_at(place) is not none)
-  claim if result is some(root) { @is_root(root) }
-  decreases max(@snapshots.size - place.snapshot, 0)
-
-  if @descendant_of(place) is some(later) { return @root_of(later) }
-  if @is_root(place) { place } else { none }
-}
-
-// Lists each tree's clumps. Trees come in order of their last clumps, latest snapshot first.
-pub fn Forest.places_by_tree(self) -> List<List<Place>> {
-  // Every clump is in exactly one tree, once, and the trees hold nothing else.
-  claim every place: Place {
-    result.sum(tree => tree.count_of(place)) == Int(@node_at(place) is not none)
-  }
-
-  // A tree begins with a clump that has no descendant, and holds just the clumps that lead to it.
-  claim every tree in result {
-    tree.first() is some(root)
-      and @is_root(root)
-      and every place: Place { tree.has(place) == (@root_of(place) == root) }
-  }
-
-  ancestry = Ancestry(self)
-  roots = @roots()
-  var trees = List<List<Place>>()
-  for done, root in roots {
-    invariant every place: Place {
-      trees.sum(tree => tree.count_of(place))
-        == if @root_of(place) is some(last) { roots[..done].count_of(last) } else { 0 }
-    }
-
-    trees.push(@tree_of(root, ancestry))
-  }
-
-  trees
-}
-
-// A tree is walked depth first, so it begins with its main branch.
-fn Forest.tree_of(self, root: Place, ancestry: Ancestry) -> List<Place> {
-  proved require @is_root(root), identical(ancestry.trees, self)
-  claim result.first() == root
-  claim every place: Place { result.count_of(place) == Int(@root_of(place) == root) }
-
-  var tree = List<Place>(), stack: List<Place> = [root]
-  while stack.pop() is some(place) {
-    invariant (tree + stack).first() == root and (not tree.is_empty() or stack.size == 1)
-    invariant every place: Place {
-      tree.count_of(place) + stack.count_of(place) == @times_reached(place, root, tree)
-    }
-
-    prove @node_at(place) is not none
-    tree.push(place)
-    clump = @nodes(place.snapshot)[place.index].clump.id
-    arrivals = ancestry.progenitors_of(place.snapshot, clump)
-    prove every other: Place {
-      @leads_to(other, place.snapshot, clump) == (@descendant_of(other) == place)
-    }
-
-    spec rest = stack
-    for at, arrival in reverse arrivals {
-      invariant every other: Place {
-        stack.count_of(other)
-          == rest.count_of(other) + arrivals[at..].count(each => each.place == other)
-      }
-
-      stack.push(arrival.place)
-    }
-  }
-
-  prove every place: Place { tree.count_of(place) == Int(@root_of(place) == root) } by {
-    walk_is_whole(self, root, tree, place)
-  }
-
-  tree
-}
-
-fn Forest.roots(self) -> List<Place> {
-  claim every place: Place { result.count_of(place) == Int(@is_root(place)) }
-
-  var roots = List<Place>()
-  for snapshot in reverse 0..@snapshots.size {
-    for index, node in @nodes(snapshot) {
-      invariant every place: Place {
-        roots.count_of(place) == Int(@is_root(place) and is_passed(place, snapshot, index))
-      }
-
-      if node.descendant is none { roots.push(Place { snapshot, index }) }
-    }
-  }
-
-  roots
 }

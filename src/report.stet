@@ -4,6 +4,7 @@ import ./encounters { Encounter }
 import ./forest { Forest, Place }
 import ./gaps { Gap }
 import ./moved_links { Moves }
+import ./walk
 
 const columns = "tree snapshot clump particles descendant_snapshot descendant_clump shared gap"
 
@@ -22,7 +23,7 @@ pub fn write<E>(trees: Forest, moves: Moves, names: [Text], add: fn([u8]) fails 
     add("# snapshot {number} ({printf.replace_control_chars(names[number])}): {status}\n")
   }
 
-  for tree, places in trees.places_by_tree() {
+  for tree, places in walk.places_by_tree(trees) {
     for place in places { add(row(trees, moves, tree, place)) }
   }
 }
