@@ -1,7 +1,7 @@
 #!/bin/sh
 # Follows 300 snapshots of hosts that each have a satellite. Every 10 snapshots, the satellites
 # spend two inside their hosts. From snapshot 294 on, they stay there.
-set -eu
+. "$(dirname "$0")/helpers.sh"
 
 hosts=${HOSTS:-2000}  # Each has 15 particles, and its satellite has 5.
 mkdir archive
@@ -27,14 +27,14 @@ done
 # Counts the mergers, the flybys, and the rows whose peaks and shared particles are right.
 count_encounters() {
   awk '!/^#/ { kinds[$1]++; right += $4 == 5 && $7 == ($2 < 10 ? 15 : 20) && $8 == 5 }
-    END { print kinds["merger"] + 0, kinds["flyby"] + 0, right }' "$1"
+    END { print kinds["merger"] + 0, kinds["flyby"] + 0, right }' printed
 }
 
-"$PROGRAM" --finder cat --encounters --out plain archive/* > plain-list 2> err
-[ "$(count_encounters plain-list)" = "$((30 * hosts)) 0 $((30 * hosts))" ]
+expect_exit 0 --finder cat --encounters --out plain archive/*
+[ "$(count_encounters)" = "$((30 * hosts)) 0 $((30 * hosts))" ]
 
-"$PROGRAM" --finder cat --flybys --encounters --out out archive/* > list 2> err
-[ "$(count_encounters list)" = "$hosts $((29 * hosts)) $((30 * hosts))" ]
+expect_exit 0 --finder cat --flybys --encounters --out out archive/*
+[ "$(count_encounters)" = "$hosts $((29 * hosts)) $((30 * hosts))" ]
 [ "$(grep -c ' hidden$' out/trees.txt)" = $((29 * hosts)) ]
 
 # A list that a full disk or a closed pipe cuts short fails the run, and the trees stay. It has to be

@@ -1,18 +1,6 @@
 #!/bin/sh
-# Runs the built program, $PROGRAM, with --keep-unreadable. It starts in an empty folder.
-set -eu
-
-# Runs the program, saves its output in the files printed and err, and checks its exit code.
-expect_exit() {
-  expected_code=$1
-  shift
-  code=0
-  "$PROGRAM" "$@" > printed 2> err || code=$?
-  if [ "$code" != "$expected_code" ]; then
-    echo "$*: expected exit code $expected_code, but got $code: $(cat err)"
-    exit 1
-  fi
-}
+# Runs the built program with --keep-unreadable.
+. "$(dirname "$0")/helpers.sh"
 
 expect_merger() {
   printf '%s\n' '# kind snapshot clump peak host_snapshot host_clump host_peak shared' "merger $1" \
@@ -96,15 +84,13 @@ grep -q 'removed its copy' err
 [ ! -e $kept ]
 
 # A finder that's late or leaves a process running has stopped writing by the time that it's kept.
-cat > unruly-finder <<'END'
-#!/bin/sh
+write_program unruly-finder <<'END'
 echo '1: 1'
 case $1 in */a) exit ;; esac
 setsid sh -c 'exec > "$1.log"; for _ in $(seq 600); do echo busy; sleep 0.1; done' sh "$1" &
 echo $! > "$1.pid"
 case $1 in */late) sleep 60 ;; esac
 END
-chmod +x unruly-finder
 for case in 'late --timeout 3s' leaves; do
   name=${case%% *}
   cp a "$name"
@@ -112,12 +98,11 @@ for case in 'late --timeout 3s' leaves; do
   expect_reported "1/$name"
   cmp "$kept/1/$name" a
   [ -s "$kept/1/$name.log" ]
-  if kill -0 "$(cat "$kept/1/$name.pid")" 2> /dev/null; then echo "$name still runs"; exit 1; fi
+  expect_ended "$kept/1/$name.pid"
 done
 
 # A kept link is removed without its target, and isn't taken as a snapshot of the run that does so.
-printf '#!/bin/sh\nln -s "$PWD/$1" "$2"\n' > linking-fetcher
-chmod +x linking-fetcher
+write_linking_fetcher
 expect_exit 1 --finder false --fetch ./linking-fetcher --keep-unreadable --out out tape
 expect_reported 0/tape
 expect_exit 2 --finder cat --out out $kept/0/tape/a
@@ -125,14 +110,7 @@ expect_exit 0 --finder cat --out out tape/a
 [ ! -e $kept ]
 
 # Every other one of 300 snapshots is damaged, and the copies still stay within --on-disk.
-cat > counting-fetcher <<'END'
-#!/bin/sh
-cp "$1" "$2"
-
-# A copy that's moved between these two looks is missed, and not counted twice.
-{ ls out/galaxy-trees.kept; ls out/.galaxy-trees.scratch; } 2> /dev/null | wc -l >> on-disk
-END
-chmod +x counting-fetcher
+write_counting_fetcher
 mkdir archive
 for n in $(seq 100 2 398); do
   echo "$n: 1 2 3" > archive/$n
@@ -145,4 +123,4 @@ cmp plain/trees.txt out/trees.txt
 expect_reported 1/101 3/103 299/399
 [ "$(ls $kept | wc -l)" -eq 3 ]
 [ "$(grep -c 'removed its copy' err)" -eq 147 ]
-[ "$(sort -n on-disk | tail -1)" -eq 3 ]
+[ "$(most_on_disk)" -eq 3 ]

@@ -1,7 +1,7 @@
 #!/bin/sh
 # Links 300 snapshots of a universe whose history is known. Its clumps merge in pairs every 100
 # snapshots, clump 0 vanishes from every 10th snapshot, and every 50th is unreadable.
-set -eu
+. "$(dirname "$0")/helpers.sh"
 
 clumps=${CLUMPS:-1000}  # A multiple of 4. Each begins with 100 particles.
 mkdir archive
@@ -23,9 +23,7 @@ for n in $(seq 0 299); do
   ln -s "../$listing" "archive/$(printf %03d "$n")"
 done
 
-code=0
-"$PROGRAM" --finder cat --fetch cp --out out --on-disk 4 archive/* 2> err || code=$?
-[ $code = 3 ] || { tail err; exit 1; }
+expect_exit 3 --finder cat --fetch cp --out out --on-disk 4 archive/*
 
 # Counts the rows, the roots, and the links with each mark.
 awk '!/^#/ { rows++; roots += $5 == -1; marks[$8]++ }

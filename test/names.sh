@@ -1,22 +1,17 @@
 #!/bin/sh
-# Runs the built program, $PROGRAM, on names that it has to refuse. It starts in an empty folder.
-set -eu
+# Runs the built program on names that it has to refuse.
+. "$(dirname "$0")/helpers.sh"
 
 echo '1: 1 2' | tee a > c
-"$PROGRAM" --finder cat --out out a c 2> err
+expect_exit 0 --finder cat --out out a c
 
 # Runs the program with the rest of the arguments. It has to say $1, and change nothing.
 expect_refusal() {
   words=$1
   shift
   before=$(ls -liAR out)
-  code=0
-  "$PROGRAM" --finder cat --out out "$@" > printed 2> err || code=$?
-  if [ $code != 2 ] || ! grep -q "$words" err; then
-    echo "$*: expected a refusal, but got exit code $code: $(cat err)"
-    exit 1
-  fi
-
+  expect_exit 2 --finder cat --out out "$@"
+  grep -q "$words" err || { echo "$*: refused for another reason: $(cat err)"; exit 1; }
   [ ! -s printed ]
   [ "$(ls -liAR out)" = "$before" ]
 }
@@ -42,7 +37,7 @@ mkdir -p dev/fd
 tee dev/stdin < a > dev/fd/0
 ln -s a link
 for name in a link dev/stdin dev/fd/0 /dev/null; do
-  "$PROGRAM" --finder cat --out out a $name c < $name 2> err || { cat err; exit 1; }
+  expect_exit 0 --finder cat --out out a $name c < $name
 done
 
 # A run would replace its own trees.txt.
@@ -56,7 +51,7 @@ mkdir gone
 
 # A link into galaxy-trees.kept is refused before that folder is there.
 echo "ln -s out/galaxy-trees.kept/0/a again; echo '1: 1 2'" > script
-"$PROGRAM" --finder sh --out out script 2> err
+expect_exit 0 --finder sh --out out script
 expect_refusal 'again is among the files' --fetch cp --keep-unreadable a c again
 
 # So it is if the kept copy is itself a link.

@@ -1,7 +1,7 @@
 #!/bin/sh
 # Links identical snapshots with 200,000 clumps. Each host lists its subclump's particles too, and
 # every clump lists particle 0, which mustn't cost a count for each pair of them.
-set -eu
+. "$(dirname "$0")/helpers.sh"
 
 awk 'BEGIN {
   for (host = 0; host < 200000; host += 2) {
@@ -12,9 +12,7 @@ awk 'BEGIN {
 }' > whole
 head -c -3 whole > cut
 
-code=0
-"$PROGRAM" --finder cat --out out whole whole cut whole 2> err || code=$?
-[ $code = 3 ] || { cat err; exit 1; }
+expect_exit 3 --finder cat --out out whole whole cut whole
 grep -q '^# snapshot 2 (cut): unreadable: line 200000 .*cut short' out/trees.txt
 
 # Counts the rows, the roots, and the links that are right. Particle 0 only counts for clump 1.

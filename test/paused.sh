@@ -1,6 +1,6 @@
 #!/bin/sh
-# Runs the built program, $PROGRAM, while nobody reads its messages. It starts in an empty folder.
-set -eu
+# Runs the built program while nobody reads its messages.
+. "$(dirname "$0")/helpers.sh"
 
 # Fills a pipe, and runs the program on it. The reader runs $1, and then saves the messages in err.
 run_paused() {
@@ -17,8 +17,7 @@ run_paused() {
 # The list of big doesn't fit in a pipe, so its finder only ends if the run goes on reading it.
 echo '1: 1 2' | tee a > c
 echo "1: $(seq -s ' ' 30000)" > big
-printf '#!/bin/sh\n[ $1 = big ] && sleep 1\ncat "$1"\n' > finder
-chmod +x finder
+echo '[ $1 = big ] && sleep 1; cat "$1"' | write_program finder
 run_paused 'sleep 5' --finder ./finder --timeout 3s --out out a big c
 printf '%s\n' 'a: 1 clump' 'big: 1 clump' 'c: 1 clump' 'exit 0' > expected
 sort err | diff expected -
@@ -38,7 +37,7 @@ END
 # same order and ahead of the encounters. Its last finder runs without waiting for the reader.
 echo junk > bad
 cp a last
-printf '#!/bin/sh\ncat "$1"\ncase $1 in */last) touch reached ;; esac\n' > finder
+echo 'cat "$1"; case $1 in */last) touch reached ;; esac' | write_program finder
 set -- --finder ./finder --fetch cp --keep-unreadable --encounters --on-disk 1 --out out \
   a bad big last bad
 run_paused 'sleep 0' "$@"

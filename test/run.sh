@@ -1,18 +1,6 @@
 #!/bin/sh
-# Runs the built program, $PROGRAM, with real child processes. It starts in an empty folder.
-set -eu
-
-# Runs the program, saves its messages in the file err, and checks its exit code.
-expect_exit() {
-  expected_code=$1
-  shift
-  code=0
-  "$PROGRAM" "$@" 2> err || code=$?
-  if [ "$code" != "$expected_code" ]; then
-    echo "$*: expected exit code $expected_code, but got $code: $(cat err)"
-    exit 1
-  fi
-}
+# Runs the built program with real child processes.
+. "$(dirname "$0")/helpers.sh"
 
 expect_rows() {
   printf '%s\n' "$@" > expected
@@ -28,27 +16,22 @@ expect_rows '0 1 5 3 -1 -1 0 -' '0 0 1 2 1 5 2 -' '0 0 2 1 1 5 1 -'
 expect_exit 3 --finder cat --out out a missing 'b b'
 expect_rows '0 2 5 3 -1 -1 0 -' '0 0 1 2 2 5 2 unreadable' '0 0 2 1 2 5 1 unreadable'
 
-expect_exit 1 --finder ./no-such-finder --encounters --out out a > printed
+expect_exit 1 --finder ./no-such-finder --encounters --out out a
 grep -q "can't run the finder" err
 [ ! -s printed ]
 
 # A run that finds no clump leaves those trees, and prints no encounters.
 cp out/trees.txt earlier
 : > empty
-expect_exit 1 --finder cat --encounters --out out empty missing > printed
+expect_exit 1 --finder cat --encounters --out out empty missing
 grep -q 'no clumps' err
 [ ! -s printed ]
 cmp earlier out/trees.txt
 expect_exit 3 --finder cat --out look a out/trees.txt
 grep -q colon err
 
-# This fetcher records how many snapshots are on disk each time that it adds one.
-cat > counting-fetcher <<'END'
-#!/bin/sh
-ls out/.galaxy-trees.scratch | wc -l >> on-disk
-cp "$1" "$2"
-END
-chmod +x counting-fetcher
+# No more snapshots are on disk at once than are allowed.
+write_counting_fetcher
 mkdir archive
 for n in $(seq 10 39); do echo "$n: 1 2 3" > archive/$n; done
 echo damaged > archive/20
@@ -58,14 +41,14 @@ expect_exit 3 --finder cat --out in-place --on-disk 1 archive/*
 expect_exit 3 --finder cat --fetch ./counting-fetcher --out out --on-disk 3 archive/*
 cmp in-place/trees.txt out/trees.txt
 [ "$(wc -l < on-disk)" -eq 30 ]
-[ "$(sort -n on-disk | tail -1)" -le 3 ]
+[ "$(most_on_disk)" -le 3 ]
 [ ! -e out/.galaxy-trees.scratch ]
 diff -r archive originals
 
 # Removing a fetched link leaves the folder that it points to.
-printf '#!/bin/sh\nln -s "$PWD/$1" "$2"\n' > linking-fetcher
+write_linking_fetcher
 printf '#!/bin/sh\ncat "$1/10"\n' > folder-finder
-chmod +x linking-fetcher folder-finder
+chmod +x folder-finder
 expect_exit 0 --finder ./folder-finder --fetch ./linking-fetcher --out linked archive
 diff -r archive originals
 
@@ -98,12 +81,10 @@ expect_exit 0 --finder ./remote-finder --out linked --on-disk 1 a s3://bucket/b
 printf '%s: 1 clump\n' a s3://bucket/b | diff - err
 
 # SIGTERM stops the finder, removes its copy and leaves the old trees.
-cat > stuck-finder <<'END'
-#!/bin/sh
+write_program stuck-finder <<'END'
 echo $$ > finder-pid
 exec sleep 60
 END
-chmod +x stuck-finder
 "$PROGRAM" --finder ./stuck-finder --fetch cp --out out a 2> err &
 run=$!
 for _ in $(seq 300); do [ -s finder-pid ] || sleep 0.1; done
@@ -113,7 +94,7 @@ code=0
 wait $run || code=$?
 [ $code = 143 ]
 [ ! -e out/.galaxy-trees.scratch/0 ]
-if kill -0 "$(cat finder-pid)" 2> /dev/null; then echo "the finder is still running"; exit 1; fi
+expect_ended finder-pid
 cmp in-place/trees.txt out/trees.txt
 
 # The output may go in the folder that has the snapshots and the programs.

@@ -1,20 +1,16 @@
 #!/bin/sh
 # Runs the built program with finders that print a good list and then misbehave.
-set -eu
+. "$(dirname "$0")/helpers.sh"
 
-cat > finder <<'END'
-#!/bin/sh
+write_program finder <<'END'
 echo '1: 1 2'
 case $1 in
   leaves) sleep 100 & echo $! > leftover-pid ;;
   dies) kill -9 $$ ;;
 esac
 END
-chmod +x finder
 
-code=0
-"$PROGRAM" --finder ./finder --out out first leaves dies last 2> err || code=$?
-[ $code = 3 ] || { cat err; exit 1; }
+expect_exit 3 --finder ./finder --out out first leaves dies last
 
 sed 1d out/trees.txt > actual
 diff - actual <<'END'
@@ -26,4 +22,4 @@ diff - actual <<'END'
 0 0 1 2 3 1 2 unreadable
 END
 
-if kill -0 "$(cat leftover-pid)" 2> /dev/null; then echo "the leftover is still running"; exit 1; fi
+expect_ended leftover-pid
