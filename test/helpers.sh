@@ -41,3 +41,7 @@ most_on_disk() { sort -n on-disk | tail -1; }
 write_linking_fetcher() {
   echo 'ln -s "$PWD/$1" "$2"' | write_program linking-fetcher
 }
+
+# Goes to a new, empty folder, so that the next check can't lean on the files of an earlier one.
+first_folder=$PWD
+start_afresh() { cd "$(mktemp -d "$first_folder/check.XXXXXX")"; }

@@ -76,3 +76,22 @@ expect_refusal 'again is among the files' a again
 mkdir larger
 expect_refusal 'again is among the files' a again
 expect_refusal 'is among the files' a larger/b
+
+# A snapshot that's in the scratch folder is left there, even if its name doesn't say where it is.
+start_afresh
+mkdir -p out/.galaxy-trees.scratch/0
+echo '1: 1 2' | tee a > out/.galaxy-trees.scratch/0/a
+ln -s out/.galaxy-trees.scratch/0/a rescued
+expect_exit 2 --finder cat --out out rescued
+(cd out/.galaxy-trees.scratch/0 && expect_exit 2 --finder cat --out ../.. a)
+ln -s out/.galaxy-trees.scratch/0 rescued-parts
+expect_exit 2 --finder cat --out out rescued-parts/base-name
+cmp a rescued
+
+# Looking up names that aren't local files adds no messages, even if there are trees to protect.
+start_afresh
+mkdir out
+touch a out/trees.txt
+echo 'echo 1: 1' | write_program remote-finder
+expect_exit 0 --finder ./remote-finder --out out --on-disk 1 a s3://bucket/b
+printf '%s: 1 clump\n' a s3://bucket/b | diff - err

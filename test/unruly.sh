@@ -23,3 +23,9 @@ diff - actual <<'END'
 END
 
 expect_ended leftover-pid
+
+# A helper that ends just after its finder doesn't make the snapshot unreadable.
+start_afresh
+echo '1: 1 2' > a
+echo 'sleep 0.5 & cat "$1"' | write_program lingering-finder
+expect_exit 0 --finder ./lingering-finder --out out a
