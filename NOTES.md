@@ -21,9 +21,8 @@ None.
 - A particle that's repeated in a clump counts once.
 - A list is malformed if it repeats a clump number or has a clump with no particles.
 - "Cut short" is given ahead of any other fault in a list, even if the last line is only spaces or ends with a carriage return. But if the finder failed or ran out of time, that's the reason given.
-- A fetcher or finder that leaves a process running for over 10 s makes its snapshot unreadable, and that process is killed.
-- The run fails, and leaves any earlier trees.txt, if a program can't be started or a copy can't be removed.
-- Neither program can ask for a password on the terminal, and trying to ends the run. Their standard error is shown, but what the fetcher prints on standard output is dropped.
+- The run fails, and leaves any earlier trees.txt, if a program can't be started or a readable snapshot's copy can't be removed.
+- Neither program can ask for a password on the terminal, and trying to ends the run. Their standard error is shown.
 - A second run with the same `--out` is refused while the first is going.
 - A fetched copy has the last part of its snapshot's name. A copy that isn't kept is removed with anything that the finder wrote beside it. Being read-only doesn't stop either from being removed or kept.
 - A fetcher that exits with 0 but writes nothing is the cause of the failure, so nothing is kept.
