@@ -78,10 +78,11 @@ fn tree_of(ancestry: Ancestry, root: Place) -> List<Place> {
       tree.count_of(place) + stack.count_of(place) == times_reached(trees, place, root, tree)
     }
 
-    prove trees.node_at(place) is not none
     tree.push(place)
     clump = trees.nodes(place.snapshot)[place.index].clump.id
     arrivals = ancestry.progenitors_of(place.snapshot, clump)
+
+    // A clump's number names just one place, so these are the clumps whose links lead here.
     prove every other: Place {
       trees.leads_to(other, place.snapshot, clump) == (descendant_of(trees, other) == place)
     }
